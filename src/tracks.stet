@@ -1,0 +1,55 @@
+// The track connections, and the way that a train takes along them.
+import ./network { StationId }
+
+pub type Tracks { neighbors: Map<StationId, Set<StationId>> = Map() }
+
+pub type Obstacle = no_track | several_ways
+pub data RouteError { from: StationId, to: StationId, obstacle: Obstacle }
+
+// How a search first reached a station, and whether another way there is just as short.
+data Arrival { previous: StationId, distance: Int, is_tied: Bool }
+
+pub fn Tracks.new() -> Tracks { Tracks {} }
+
+pub fn Tracks.connect(edit self, a: StationId, b: StationId) {
+  @neighbors.get_or_insert(a, Set()).add(b)
+  @neighbors.get_or_insert(b, Set()).add(a)
+}
+
+// Returns the stations strictly between two others, in travel order, on the way that passes the
+// fewest. A tie fails, since a guess could draw a train on a branch that it never runs on.
+pub fn Tracks.between(self, from: StationId, to: StationId) -> List<StationId> {
+  arrivals = @search(from, to)
+  arrival = arrivals.get(to) else fail RouteError { from, to, obstacle: :no_track }
+  if arrival.is_tied { fail RouteError { from, to, obstacle: :several_ways } }
+
+  var passed = List<StationId>(), station = arrival.previous
+  while station != from {
+    passed.push(station)
+    station = (arrivals.get(station) else panic("the search came through here")).previous
+  }
+
+  passed.reversed()
+}
+
+// Searches breadth first, until every shortest way to `goal` has been seen.
+fn Tracks.search(self, start: StationId, goal: StationId) -> Map<StationId, Arrival> {
+  var arrivals = Map.of_pairs([(start, Arrival { previous: start, distance: 0, is_tied: false })])
+  var frontier: List<StationId> = [start], distance = 0
+  while not frontier.is_empty() and not arrivals.has(goal) {
+    distance += 1
+    for previous in replace(edit frontier, []) {
+      is_tied = (arrivals.get(previous) else panic("the frontier has been reached")).is_tied
+      for station in @neighbors.get(previous) else continue {
+        if edit arrivals.get(station) is some(earlier) {
+          if earlier.distance == distance { earlier.is_tied = true }
+        } else {
+          arrivals[station] = Arrival { previous, distance, is_tied }
+          frontier.push(station)
+        }
+      }
+    }
+  }
+
+  arrivals
+}
