@@ -1,13 +1,33 @@
 // A railway: its stations, and the services that run between them.
 
 pub type StationId = index of Network.stations
+pub type ServiceId = index of Network.services
 
 // Something's name in each of the railway's two languages.
 pub data Names { first: Text, second: Text }
 
 pub data Station { code: Text, names: Names }
 
-pub data Network { stations: List<Station> = [] }
+// A station on a train's way, where it either stops or runs through.
+pub data Visit { station: StationId, is_stop: Bool }
+
+// A color as #rrggbb.
+pub type Color = Text where is_color(it)
+
+pub data Service {
+  code: Text,
+  names: Names,
+  color: Color?,
+  route: List<Visit>,  // A circular service's route ends at the station where it begins.
+  is_one_way: Bool,
+  is_circular: Bool,
+}
+
+pub data Network { stations: List<Station>, services: List<Service> }
+
+fn is_color(text: Str) -> Bool {
+  text.size == 7 and text[0] == '#' and text.bytes[1..].all(byte => byte.to_digit(16) is not none)
+}
 
 pub fn Network.find_station(self, code: Str) -> StationId? {
   StationId.at(@stations, try @stations.find_where(station => station.code == code))

@@ -1,5 +1,5 @@
 // The track connections, and the way that a train takes along them.
-import ./network { StationId }
+import ./network { StationId, Visit }
 
 pub type Tracks { neighbors: Map<StationId, Set<StationId>> = Map() }
 
@@ -16,9 +16,30 @@ pub fn Tracks.connect(edit self, a: StationId, b: StationId) {
   @neighbors.get_or_insert(b, Set()).add(a)
 }
 
+// Fills in the stations that a train runs through between the ones that are listed for it.
+pub fn Tracks.route(self, listed: [Visit]) -> List<Visit> {
+  // Routing adds no stop, loses none and keeps their order.
+  claim if succeeds {
+    result.filter(visit => visit.is_stop) == listed.filter(visit => visit.is_stop)
+  }
+
+  var route = List<Visit>()
+  for at, next in listed {
+    if at > 0 {
+      for station in @between(listed[at - 1].station, next.station) {
+        route.push(Visit { station, is_stop: false })
+      }
+    }
+
+    route.push(next)
+  }
+
+  route
+}
+
 // Returns the stations strictly between two others, in travel order, on the way that passes the
 // fewest. A tie fails, since a guess could draw a train on a branch that it never runs on.
-pub fn Tracks.between(self, from: StationId, to: StationId) -> List<StationId> {
+fn Tracks.between(self, from: StationId, to: StationId) -> List<StationId> {
   arrivals = @search(from, to)
   arrival = arrivals.get(to) else fail RouteError { from, to, obstacle: :no_track }
   if arrival.is_tied { fail RouteError { from, to, obstacle: :several_ways } }

@@ -1,0 +1,176 @@
+// Reads the text file that describes a railway. README.md has its format.
+import unicode
+import ./network { Color, Names, Network, Service, Station, StationId, Visit }
+import ./tracks { Tracks }
+
+pub data Error { line_number: Int, message: Text }
+
+// What's wrong with a line, before its number is added.
+data Mistake { message: Text }
+
+// A service whose lines are still being read. It's routed last, so tracks may come after it.
+data ServiceDraft {
+  line_number: Int,
+  code: Text,
+  names: Names,
+  color: Color? = none,
+  listed: List<Visit> = [],
+  is_one_way: Bool = false,
+  is_circular: Bool = false,
+}
+
+type Reader {
+  stations: List<Station> = [],
+  station_ids: Map<Text, StationId> = Map(),  // The keys are codes in lower case.
+  tracks: Tracks = Tracks(),
+  drafts: List<ServiceDraft> = [],
+}
+
+pub fn parse(text: Str) -> Network {
+  var reader = Reader {}
+  for index, line in text.trim_prefix("\u{feff}").lines() {
+    line_number = index + 1
+    reader.read_line(line.trim(), line_number) catch e {
+      fail Error { line_number, message: e.message }
+    }
+  }
+
+  var services = List<Service>()
+  for draft in reader.drafts {
+    services.push(reader.finish_service(draft) catch e {
+      fail Error { line_number: draft.line_number, message: "service {draft.code} {e.message}" }
+    })
+  }
+
+  Network { stations: reader.stations, services }
+}
+
+fn mistake(message: Str) -> Mistake { Mistake { message } }
+
+fn Reader.read_line(edit self, line: Str, line_number: Int) {
+  if line.is_empty() or line.starts_with("#") { return }
+
+  (keyword, rest) = split_word(line)
+  match keyword {
+    "station" => @add_station(rest)
+    "track" => @add_track(rest)
+    "service" => @add_service(rest, line_number)
+    "stops" | "color" | "one-way" | "circular" => @describe_service(keyword, rest)
+    else => fail mistake("a line can't begin with '{keyword}'")
+  }
+}
+
+fn Reader.add_station(edit self, text: Str) {
+  (code, names) = split_word(text)
+  if not code.bytes.all(byte => byte.is_letter() or byte.is_digit() or byte is '-' | '_') {
+    fail mistake("a station's code can only have ASCII letters, digits, - and _")
+  }
+
+  // A code names a file, and on some disks two names that differ in case are the same file.
+  key = code.lower_ascii()
+  if @station_ids.get(key) is some(other) {
+    fail mistake("there's already a station {@stations[Int(other)].code}")
+  }
+
+  @stations.push(Station { code, names: parse_names(names) })
+  @station_ids[key] = StationId(@stations.size - 1)
+}
+
+fn Reader.station(self, code: Str) -> StationId {
+  @station_ids.get(code.lower_ascii())
+    else fail mistake("there's no station {code} above this line")
+}
+
+fn Reader.add_track(edit self, text: Str) {
+  var stations = List<StationId>()
+  for code in text.words() { stations.push(@station(code)) }
+
+  if stations.size < 2 { fail mistake("a track needs at least two stations") }
+  for at in 1..stations.size {
+    if stations[at - 1] == stations[at] { fail mistake("a track can't join a station to itself") }
+    @tracks.connect(stations[at - 1], stations[at])
+  }
+}
+
+fn Reader.add_service(edit self, text: Str, line_number: Int) {
+  (code, names) = split_word(text)
+  check_printable(code)
+  if @drafts.any(draft => draft.code == code) { fail mistake("there's already a service {code}") }
+  @drafts.push(ServiceDraft { line_number, code, names: parse_names(names) })
+}
+
+fn Reader.describe_service(edit self, keyword: Str, rest: Str) {
+  var draft = @drafts.pop() else fail mistake("'{keyword}' has to follow a service")
+  match keyword {
+    "stops" => for word in rest.words() { draft.listed.push(@visit(word)) }
+    "color" => draft.color = Color.of(rest) else fail mistake("expected a color such as #d7263d")
+    _ if not rest.is_empty() => fail mistake("'{keyword}' has to be alone on its line")
+    "one-way" => draft.is_one_way = true
+    else => draft.is_circular = true
+  }
+
+  @drafts.push(draft)
+}
+
+// Reads ABC as a stop, and (ABC) as a station that the train runs through.
+fn Reader.visit(self, word: Str) -> Visit {
+  if word.strip_prefix("(") is some(rest) and rest.strip_suffix(")") is some(code) {
+    return Visit { station: @station(code), is_stop: false }
+  }
+
+  Visit { station: @station(word), is_stop: true }
+}
+
+fn Reader.finish_service(self, draft: ServiceDraft) -> Service {
+  check_stops(draft.listed, draft.is_circular)
+  route = @tracks.route(draft.listed) catch e {
+    span = "from {@stations[Int(e.from)].code} to {@stations[Int(e.to)].code}"
+    fail mistake(match e.obstacle {
+      :no_track => "has no track {span}"
+      :several_ways => "has several ways {span}: list a station that it passes, as (CODE)"
+    })
+  }
+
+  ServiceDraft { code, names, color, is_one_way, is_circular, .. } = draft
+  Service { code, names, color, route, is_one_way, is_circular }
+}
+
+fn check_stops(listed: [Visit], is_circular: Bool) {
+  [first, .., last] = listed else fail mistake("needs at least two stops")
+  if not first.is_stop or not last.is_stop { fail mistake("has to begin and end with a stop") }
+  if is_circular and first != last {
+    fail mistake("is circular, so it has to end where it begins")
+  }
+
+  for at in 1..listed.size {
+    if listed[at - 1].station == listed[at].station {
+      fail mistake("lists a station twice in a row")
+    }
+  }
+}
+
+fn parse_names(text: Str) -> Names {
+  [first, second] = text.split('|').map(name => unicode.trim(name))
+    else fail mistake("expected two names with a | between them")
+
+  if first.is_empty() or second.is_empty() { fail mistake("a name is blank") }
+  check_printable(first)
+  check_printable(second)
+  Names { first, second }
+}
+
+// Refuses what an SVG can't hold or show, since a name with one of these wouldn't be printed whole.
+fn check_printable(text: Str) {
+  for char in text.chars {
+    is_control = unicode.category(char) is :control | :line_separator | :paragraph_separator
+    if is_control or char is '\u{fffe}' | '\u{ffff}' {
+      fail mistake("U+{Int(char).hex(4).upper_ascii()} can't be printed")
+    }
+  }
+}
+
+// Splits a trimmed line into its first word and the rest.
+fn split_word(text: Str) -> (Str, Str) {
+  end = text.bytes.find_where(byte => byte.is_space()) else text.size
+  (text[..end], text[end..].trim())
+}

@@ -1,0 +1,75 @@
+const stations = """
+  station A Un | One
+  station B Dau | Two
+  station C Tri | Three
+  station D Pedwar | Four
+
+  """
+
+// Returns the route of the first service, as a file would list it in full.
+fn route_of(lines: Str) -> Text {
+  railway = parse(stations + lines)
+  railway.services[0].route
+    .map(visit => {
+      code = railway.stations[visit.station].code
+      if visit.is_stop { "{code}" } else { "({code})" }
+    })
+    .join(" ")
+}
+
+fn refusal(lines: Str) -> Text {
+  _ = parse(stations + lines) catch e { return "{e.line_number}: {e.message}" }
+  "accepted"
+}
+
+test "names are kept as they're written" {
+  railway = parse("\u{feff}# A comment\r\n\r\n  station\tK-1  京都 #1 |  Kyōto & <Co>\r\n")
+  expect railway.stations
+    == [Station { code: "K-1", names: Names { first: "京都 #1", second: "Kyōto & <Co>" } }]
+}
+
+test "a service is described by the lines below it" {
+  railway = parse(stations + "track A B\nservice X a | b\ncolor #A0b1c2\none-way\nstops A B")
+  expect railway.services[0] is Service { code: "X", is_one_way: true, is_circular: false, .. }
+  expect railway.services[0].color == "#A0b1c2"
+}
+
+test "the stations between stops are filled in from the tracks" {
+  expect route_of("track A B C D\nservice X a | b\nstops A D") == "A (B) (C) D"
+  expect route_of("service X a | b\nstops a c\nstops B\ntrack A B C") == "A (B) C B"
+  expect route_of("track A B D C A\nservice X a | b\nstops A (C) D") == "A (C) D"
+}
+
+test "a mistake in a station or a track is refused with its line" {
+  expect refusal("statoin E a | b") == "5: a line can't begin with 'statoin'"
+  expect refusal("station") == "5: expected two names with a | between them"
+  expect refusal("station E a | b | c") == "5: expected two names with a | between them"
+  expect refusal("station E a | \u{3000}") == "5: a name is blank"
+  expect refusal("station E a | b\u{1b}c") == "5: U+001B can't be printed"
+  expect refusal("station E a\u{ffff} | b") == "5: U+FFFF can't be printed"
+  expect refusal("station a a | b") == "5: there's already a station A"
+  expect refusal("station ../E a | b")
+    == "5: a station's code can only have ASCII letters, digits, - and _"
+
+  expect refusal("track A") == "5: a track needs at least two stations"
+  expect refusal("track A A") == "5: a track can't join a station to itself"
+  expect refusal("\ntrack A E") == "6: there's no station E above this line"
+}
+
+test "a mistake in a service is refused with its line" {
+  service = "track A B D C A\nservice X a | b\n"
+  expect refusal("stops A B") == "5: 'stops' has to follow a service"
+  expect refusal(service + "service X c | d") == "7: there's already a service X"
+  expect refusal(service + "color #12345g") == "7: expected a color such as #d7263d"
+  expect refusal(service + "one-way no") == "7: 'one-way' has to be alone on its line"
+  expect refusal(service + "stops A") == "6: service X needs at least two stops"
+  expect refusal(service + "stops A (B)") == "6: service X has to begin and end with a stop"
+  expect refusal(service + "stops A B B") == "6: service X lists a station twice in a row"
+  expect refusal(service + "stops A B\ncircular")
+    == "6: service X is circular, so it has to end where it begins"
+
+  expect refusal(service + "stops A D")
+    == "6: service X has several ways from A to D: list a station that it passes, as (CODE)"
+
+  expect refusal("service X a | b\nstops A B") == "5: service X has no track from A to B"
+}
