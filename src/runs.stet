@@ -1,0 +1,77 @@
+// The trips that trains make, and the parts of them that lie ahead of a traveler.
+import ./network { Network, Service, ServiceId, StationId, Visit }
+
+// A service's trip in one direction.
+pub data Run { service: ServiceId, visits: List<Visit> }
+
+// Getting on a run at one of its visits and off at a later one. All three are positions in lists.
+pub data Ride { run: Size, board: Size, alight: Size }
+
+// Whether a ride starts and ends where the train stops, and goes the way that the train does.
+pub spec fn is_ride(runs: [Run], ride: Ride) -> Bool {
+  ride.run < runs.size
+    and ride.board < ride.alight < runs[ride.run].visits.size
+    and runs[ride.run].visits[ride.board].is_stop
+    and runs[ride.run].visits[ride.alight].is_stop
+}
+
+pub spec fn leaves(runs: [Run], ride: Ride, station: StationId) -> Bool {
+  is_ride(runs, ride) and runs[ride.run].visits[ride.board].station == station
+}
+
+pub fn all_runs(railway: Network) -> List<Run> {
+  var runs = List<Run>()
+  for id: ServiceId, service in railway.services {
+    visits = whole_trip(service)
+    runs.push(Run { service: id, visits })
+    if not service.is_one_way { runs.push(Run { service: id, visits: visits.reversed() }) }
+  }
+
+  runs
+}
+
+// A circular service goes around twice, so that every stop is followed by a whole lap.
+fn whole_trip(service: Service) -> List<Visit> {
+  if service.is_circular { service.route + service.route[1..] } else { service.route }
+}
+
+// Returns the longest useful ride on each train that leaves `origin`. A ride that would show
+// nothing new about its service, such as a circle's second lap, is left out.
+pub fn departures(runs: [Run], origin: StationId) -> List<Ride> {
+  claim every ride in result { leaves(runs, ride, origin) }
+
+  var rides = List<Ride>()
+  for index, run in runs {
+    for board, visit in run.visits {
+      if not visit.is_stop or visit.station != origin { continue }
+      ride = Ride { run: index, board, alight: last_stop(run.visits, board) else continue }
+      if not rides.any(earlier => covers(runs, earlier, ride)) { rides.push(ride) }
+    }
+  }
+
+  rides
+}
+
+// Finds a train's last stop after `board`, before it ends or calls at the same station again.
+fn last_stop(visits: [Visit], board: Size) -> Size? {
+  claim if result is some(at) { board < at < visits.size and visits[at].is_stop }
+
+  var last: Size? = none
+  for at in board + 1..visits.size {
+    if visits[at] == visits[board] { break }
+    if visits[at].is_stop { last = at }
+  }
+
+  last
+}
+
+fn covers(runs: [Run], longer: Ride, shorter: Ride) -> Bool {
+  runs[longer.run].service == runs[shorter.run].service
+    and longer.visits(runs).first_items(shorter.length() + 1) == shorter.visits(runs)
+}
+
+// The visits from boarding to alighting, including both.
+pub fn Ride.visits(self, runs: [Run]) -> [Visit] { runs[@run].visits[@board..@alight + 1] }
+
+// How many stations further on the ride ends.
+pub fn Ride.length(self) -> Int { @alight - @board }
