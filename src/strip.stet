@@ -1,0 +1,73 @@
+// Merges the onward routes from one station into a tree.
+import ./network { StationId, Visit }
+import ./runs { Ride, Run, departures, leaves }
+
+// A station's position on a strip. A station that's reached in two ways has two places. The first
+// place is the origin, which alone has no previous one.
+pub data Place { station: StationId, previous: Size? }
+
+// What a lane shows at one place.
+pub data Mark { place: Size, has_dot: Bool }
+
+// One departure's line, with a mark for the origin and for each station after it.
+pub data Lane { ride: Ride, marks: List<Mark> }
+
+pub data Strip { places: List<Place>, lanes: List<Lane> }
+
+// Whether the marks are just these visits, with a dot at each stop and nowhere else.
+spec fn shows(places: [Place], marks: [Mark], visits: [Visit]) -> Bool {
+  marks.size == visits.size and every at in 0..marks.size {
+    marks[at].place < places.size
+      and places[marks[at].place].station == visits[at].station
+      and marks[at].has_dot == visits[at].is_stop
+  }
+}
+
+// Whether the marks go down the tree from the origin, one place at a time.
+spec fn descends(places: [Place], marks: [Mark]) -> Bool {
+  marks.size > 0 and marks[0].place == 0 and every at in 1..marks.size {
+    marks[at].place < places.size and places[marks[at].place].previous == marks[at - 1].place
+  }
+}
+
+pub fn Strip.new(runs: [Run], origin: StationId) -> Strip {
+  claim result.lanes.map(lane => lane.ride) == departures(runs, origin)
+  claim every lane in result.lanes {
+    leaves(runs, lane.ride, origin)
+      and shows(result.places, lane.marks, lane.ride.visits(runs))
+      and descends(result.places, lane.marks)
+  }
+
+  var tree = Tree { places: [Place { station: origin, previous: none }], positions: Map() }
+  var lanes = List<Lane>()
+  for ride in departures(runs, origin) {
+    lanes.push(Lane { ride, marks: tree.follow(ride.visits(runs)) })
+  }
+
+  Strip { places: tree.places, lanes }
+}
+
+type Tree { places: List<Place>, positions: Map<Place, Size> }
+  claim every place, at in @positions { at < @places.size and @places[at] == place }
+
+// Follows a train from the origin, and adds the places that no earlier train has reached.
+fn Tree.follow(edit self, visits: [Visit]) -> List<Mark> {
+  proved require visits.size > 0 and @places.size > 0 and @places[0].station == visits[0].station
+  claim @places.size >= (old @places).size and @places[..(old @places).size] == old @places
+  claim shows(@places, result, visits) and descends(@places, result)
+
+  var marks: List<Mark> = [Mark { place: 0, has_dot: visits[0].is_stop }]
+  for at in 1..visits.size {
+    place = @find_or_add(Place { station: visits[at].station, previous: marks[at - 1].place })
+    marks.push(Mark { place, has_dot: visits[at].is_stop })
+  }
+
+  marks
+}
+
+fn Tree.find_or_add(edit self, place: Place) -> Size {
+  if @positions.get(place) is some(at) { return at }
+  @positions[place] = @places.size
+  @places.push(place)
+  @places.size - 1
+}
