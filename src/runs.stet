@@ -8,7 +8,7 @@ pub data Run { service: ServiceId, visits: List<Visit> }
 pub data Ride { run: Size, board: Size, alight: Size }
 
 // Whether a ride starts and ends where the train stops, and goes the way that the train does.
-pub spec fn is_ride(runs: [Run], ride: Ride) -> Bool {
+spec fn is_ride(runs: [Run], ride: Ride) -> Bool {
   ride.run < runs.size
     and ride.board < ride.alight < runs[ride.run].visits.size
     and runs[ride.run].visits[ride.board].is_stop
@@ -17,6 +17,10 @@ pub spec fn is_ride(runs: [Run], ride: Ride) -> Bool {
 
 pub spec fn leaves(runs: [Run], ride: Ride, station: StationId) -> Bool {
   is_ride(runs, ride) and runs[ride.run].visits[ride.board].station == station
+}
+
+pub spec fn arrives(runs: [Run], ride: Ride, station: StationId) -> Bool {
+  is_ride(runs, ride) and runs[ride.run].visits[ride.alight].station == station
 }
 
 pub fn all_runs(railway: Network) -> List<Run> {
@@ -75,3 +79,14 @@ pub fn Ride.visits(self, runs: [Run]) -> [Visit] { runs[@run].visits[@board..@al
 
 // How many stations further on the ride ends.
 pub fn Ride.length(self) -> Int { @alight - @board }
+
+// How many times the train stops after boarding, including at the end of the ride.
+pub fn Ride.stop_count(self, runs: [Run]) -> Int {
+  @visits(runs)[1..].count(visit => visit.is_stop)
+}
+
+pub fn Ride.service(self, runs: [Run]) -> ServiceId { runs[@run].service }
+
+pub fn Ride.start(self, runs: [Run]) -> StationId { runs[@run].visits[@board].station }
+
+pub fn Ride.end(self, runs: [Run]) -> StationId { runs[@run].visits[@alight].station }

@@ -1,0 +1,153 @@
+// Works out where to change for a station that no train from here stops at.
+import ./network { StationId }
+import ./runs { Ride, Run, arrives, leaves }
+
+pub data Change { first: Ride, second: Ride }
+
+pub type Advice = direct | change(Change) | no_single_change
+
+spec fn goes(runs: [Run], ride: Ride, from: StationId, to: StationId) -> Bool {
+  leaves(runs, ride, from) and arrives(runs, ride, to)
+}
+
+// Whether the first train goes from the origin to a station where both call, and the second goes on
+// from there to the destination.
+spec fn connects(runs: [Run], first: Ride, second: Ride, from: StationId, to: StationId) -> Bool {
+  leaves(runs, first, from) and goes(runs, second, runs[first.run].visits[first.alight].station, to)
+}
+
+// Advises travelers who start at one station. It keeps the best ride to each direct destination.
+pub type Planner {
+  pub readonly runs: [Run],
+  pub readonly origin: StationId,
+  direct: Map<StationId, Ride>,
+}
+  claim every station, ride in @direct { goes(@runs, ride, @origin, station) }
+  claim every ride: Ride {
+    if leaves(@runs, ride, @origin) { @direct.has(@runs[ride.run].visits[ride.alight].station) }
+  }
+
+pub fn Planner.new(runs: [Run], origin: StationId) -> Planner {
+  claim result.runs == runs and result.origin == origin
+
+  var direct = Map<StationId, Ride>()
+  for ride in rides_from(runs, origin) {
+    station = ride.end(runs)
+    if direct.get(station) is some(best) and effort(runs, [best]) <= effort(runs, [ride]) {
+      continue
+    }
+
+    direct[station] = ride
+  }
+
+  Planner { runs, origin, direct }
+}
+
+pub fn Planner.advise(self, destination: StationId) -> Advice {
+  // Nobody is told to change, or that there's no way, when a direct train would take them.
+  claim every ride: Ride {
+    if goes(@runs, ride, @origin, destination) { result is :direct }
+  }
+
+  claim if result is :direct {
+    any ride: Ride { goes(@runs, ride, @origin, destination) }
+  }
+
+  // A suggested change works, and one is suggested whenever one would.
+  claim if result is :change(change) {
+    connects(@runs, change.first, change.second, @origin, destination)
+  }
+
+  claim if result is :no_single_change {
+    every first: Ride {
+      every second: Ride { not connects(@runs, first, second, @origin, destination) }
+    }
+  }
+
+  if @direct.has(destination) { return :direct }
+
+  changes = rides_to(@runs, destination).filter_map(second => {
+    Change { first: try @direct.get(second.start(@runs)), second }
+  })
+
+  best = changes.min_by(change => effort(@runs, [change.first, change.second]))
+  if best is some(change) { :change(change) } else { :no_single_change }
+}
+
+// Ranks journeys by distance, so that nobody doubles back without need, and then by stops, so that
+// they stay on the faster train for as long as they can.
+fn effort(runs: [Run], rides: [Ride]) -> (Int, Int) {
+  (rides.sum(ride => ride.length()), rides.sum(ride => ride.stop_count(runs)))
+}
+
+fn rides_from(runs: [Run], origin: StationId) -> List<Ride> {
+  claim every ride in result { leaves(runs, ride, origin) }
+  claim every ride: Ride {
+    if leaves(runs, ride, origin) { result.has(ride) }
+  }
+
+  var rides = List<Ride>()
+  for index, run in runs {
+    invariant every ride: Ride {
+      if leaves(runs, ride, origin) and ride.run < index { rides.has(ride) }
+    }
+
+    for board, visit in run.visits {
+      invariant every ride: Ride {
+        if leaves(runs, ride, origin) and (ride.run, ride.board) < (index, board) {
+          rides.has(ride)
+        }
+      }
+
+      if not visit.is_stop or visit.station != origin { continue }
+      for alight in board + 1..run.visits.size {
+        invariant every ride: Ride {
+          if leaves(runs, ride, origin)
+              and (ride.run, ride.board, ride.alight) < (index, board, alight) {
+            rides.has(ride)
+          }
+        }
+
+        if run.visits[alight].is_stop { rides.push(Ride { run: index, board, alight }) }
+      }
+    }
+  }
+
+  rides
+}
+
+fn rides_to(runs: [Run], destination: StationId) -> List<Ride> {
+  claim every ride in result { arrives(runs, ride, destination) }
+  claim every ride: Ride {
+    if arrives(runs, ride, destination) { result.has(ride) }
+  }
+
+  var rides = List<Ride>()
+  for index, run in runs {
+    invariant every ride: Ride {
+      if arrives(runs, ride, destination) and ride.run < index { rides.has(ride) }
+    }
+
+    for alight, visit in run.visits {
+      invariant every ride: Ride {
+        if arrives(runs, ride, destination) and (ride.run, ride.alight) < (index, alight) {
+          rides.has(ride)
+        }
+      }
+
+      if not visit.is_stop or visit.station != destination { continue }
+      for board in 0..alight {
+        invariant every ride: Ride {
+          if arrives(runs, ride, destination)
+              and (ride.run, ride.alight, ride.board) < (index, alight, board) {
+            rides.has(ride)
+          }
+        }
+
+        if run.visits[board].is_stop { rides.push(Ride { run: index, board, alight }) }
+      }
+    }
+  }
+
+  rides
+}
