@@ -15,6 +15,8 @@ const min_radius = 14
 
 pub data Point { x: Int, y: Int }
 
+pub fn Point.moved(self, right: Int, down: Int) -> Point { Point { x: @x + right, y: @y + down } }
+
 // The room that a place's label needs. Its depth is measured down from the middle of its row.
 pub data Extent { width: Int, depth: Int }
 

@@ -30,5 +30,8 @@ fn is_color(text: Str) -> Bool {
 }
 
 pub fn Network.find_station(self, code: Str) -> StationId? {
-  StationId.at(@stations, try @stations.find_where(station => station.code == code))
+  StationId.at(
+    @stations,
+    try @stations.find_where(station => station.code.equals_no_case_ascii(code)),
+  )
 }

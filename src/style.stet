@@ -1,0 +1,73 @@
+// The colors, fonts and small symbols that the parts of a poster share.
+import markup
+import ./layout { Point }
+import ./network { Names, Network, ServiceId }
+import ./svg { Area, Font }
+
+pub const ink = "#16233b"
+pub const soft_ink = "#4b566b"
+pub const rule_color = "#d3d8e0"
+pub const white = "#ffffff"
+
+// For services that have no color of their own.
+const palette: List<Text> = [
+  "#d7263d", "#1668b8", "#1a8a4a", "#ee8a00", "#7b3fa0",
+  "#00929f", "#d1459a", "#8a5a2b", "#6f7f12", "#56647a",
+]
+
+// How two names are set, one above the other.
+pub data NameStyle {
+  first: Font,
+  second: Font,
+  spacing: Int,
+  first_color: Text = ink,
+  second_color: Text = soft_ink,
+}
+
+pub fn NameStyle.room_for(self, names: Names) -> Int {
+  max(@first.room_for(names.first), @second.room_for(names.second))
+}
+
+// Writes both names to the right of `at`, centered on its height.
+pub fn NameStyle.write(self, class: Str, names: Names, at: Point) -> Html {
+  first = svg.text(class, names.first, at.moved(0, -@spacing / 2), @first, @first_color)
+  second = svg.text(class, names.second, at.moved(0, @spacing / 2), @second, @second_color)
+  "{first}{second}"
+}
+
+// A service's code on its color, which identifies it even to people who can't tell colors apart.
+pub data Badge { code: Text, color: Text }
+
+const badge_font = Font { size: 12, is_bold: true }
+const badge_height = 20
+
+pub fn Badge.new(railway: Network, id: ServiceId) -> Badge {
+  service = railway.services[id]
+  Badge { code: service.code, color: service.color else palette[Int(id) % palette.size] }
+}
+
+pub fn Badge.width(self) -> Int {
+  max(badge_font.room_for(@code) + 4, badge_height).round_up(2)
+}
+
+pub fn Badge.draw(self, center: Point) -> Html {
+  width = @width()
+  area = Area {
+    x: center.x - width / 2,
+    y: center.y - badge_height / 2,
+    width,
+    height: badge_height,
+  }
+
+  plate = svg.rectangle("badge", area, @color, radius: 4)
+  code =
+    svg.text("code", @code, center, badge_font, if is_light(@color) { ink } else { white }, :middle)
+  "{plate}{code}"
+}
+
+fn is_light(color: Str) -> Bool {
+  rgb = color[1..].parse_digits(16) else panic("a color is #rrggbb")
+  299 * (rgb >> 16) + 587 * ((rgb >> 8) & 255) + 114 * (rgb & 255) > 150_000
+}
+
+expect is_light("#ffd400") and not is_light("#1668B8")
