@@ -1,5 +1,13 @@
 # An invented railway, with its names in Welsh and English.
 
+phrase title Trenau o'r fan hyn | Trains from here
+phrase no-trains Dim trenau o'r fan hyn | No trains leave from here
+phrase stops Mae'r trên yn galw | Train stops
+phrase passes Nid yw'r trên yn galw | Train doesn't stop
+phrase change-here Newidiwch yma | Change here
+phrase change-at Newid: {station} | Change at {station}
+phrase no-direct Dim trên uniongyrchol | No direct train
+
 station PGW Porth Gwyn | Whitehaven Quay
 station TMW Traeth Mawr | Great Sands
 station YDO Y Dociau | The Docks

@@ -26,6 +26,13 @@ test "a station's poster is printed" with scenarios {
   })
 }
 
+test "a station where no train stops has a poster that says so" with scenarios {
+  with_tool(() => {
+    expect run_command("line -s A").stdout.contains(">Trains from here<")
+    expect run_command("line -s B").stdout.contains(">No trains leave from here<")
+  })
+}
+
 test "each kind of failure has its message and exit code" with scenarios {
   with_tool(() => {
     expect run_command("bad -s A") == CommandResult {

@@ -1,4 +1,5 @@
 // A railway: its stations, and the services that run between them.
+import ./phrases { Phrases }
 
 pub type StationId = index of Network.stations
 pub type ServiceId = index of Network.services
@@ -23,7 +24,7 @@ pub data Service {
   is_circular: Bool,
 }
 
-pub data Network { stations: List<Station>, services: List<Service> }
+pub data Network { stations: List<Station>, services: List<Service>, phrases: Phrases }
 
 fn is_color(text: Str) -> Bool {
   text.size == 7 and text[0] == '#' and text.bytes[1..].all(byte => byte.to_digit(16) is not none)

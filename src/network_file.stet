@@ -1,6 +1,7 @@
 // Reads the text file that describes a railway. README.md has its format.
 import unicode
 import ./network { Color, Names, Network, Service, Station, StationId, Visit }
+import ./phrases { Phrase, Phrases, slot }
 import ./tracks { Tracks }
 
 pub data Error { line_number: Int, message: Text }
@@ -24,6 +25,7 @@ type Reader {
   station_ids: Map<Text, StationId> = Map(),  // The keys are codes in lower case.
   tracks: Tracks = Tracks(),
   drafts: List<ServiceDraft> = [],
+  phrases: Phrases = Phrases {},
 }
 
 pub fn parse(text: Str) -> Network {
@@ -42,7 +44,7 @@ pub fn parse(text: Str) -> Network {
     })
   }
 
-  Network { stations: reader.stations, services }
+  Network { stations: reader.stations, services, phrases: reader.phrases }
 }
 
 fn mistake(message: Str) -> Mistake { Mistake { message } }
@@ -55,6 +57,7 @@ fn Reader.read_line(edit self, line: Str, line_number: Int) {
     "station" => @add_station(rest)
     "track" => @add_track(rest)
     "service" => @add_service(rest, line_number)
+    "phrase" => @add_phrase(rest)
     "stops" | "color" | "one-way" | "circular" => @describe_service(keyword, rest)
     else => fail mistake("a line can't begin with '{keyword}'")
   }
@@ -90,6 +93,21 @@ fn Reader.add_track(edit self, text: Str) {
     if stations[at - 1] == stations[at] { fail mistake("a track can't join a station to itself") }
     @tracks.connect(stations[at - 1], stations[at])
   }
+}
+
+fn Reader.add_phrase(edit self, text: Str) {
+  (keyword, rest) = split_word(text)
+  phrase = Phrase.all.first_where(known => known.keyword == keyword) else fail mistake(
+    "expected one of the phrases {Phrase.all.map(known => known.keyword).join(", ")}"
+  )
+
+  if @phrases.given.has(phrase) { fail mistake("there's already a phrase {keyword}") }
+  wording = parse_names(rest)
+  if phrase == :change_at and not (wording.first.contains(slot) and wording.second.contains(slot)) {
+    fail mistake("{keyword} needs {slot} in both languages")
+  }
+
+  @phrases.given[phrase] = wording
 }
 
 fn Reader.add_service(edit self, text: Str, line_number: Int) {

@@ -73,3 +73,17 @@ test "a mistake in a service is refused with its line" {
 
   expect refusal("service X a | b\nstops A B") == "5: service X has no track from A to B"
 }
+
+test "a phrase replaces the English one" {
+  wording = parse("phrase no-direct Dim trên | No train").phrases
+  expect wording.say(:no_direct) == Names { first: "Dim trên", second: "No train" }
+  expect wording.say(:title) == Names { first: "Trains from here", second: "" }
+}
+
+test "a mistake in a phrase is refused with its line" {
+  expect refusal("phrase hello a | b")
+    .starts_with("5: expected one of the phrases title, no-trains,")
+  expect refusal("phrase title a | b\nphrase title a | b") == "6: there's already a phrase title"
+  expect refusal(`phrase change-at Newid | Change at {station}`)
+    == `5: change-at needs {station} in both languages`
+}

@@ -9,7 +9,7 @@ import ./svg { Area, Font }
 
 const margin = 48
 const header_height = 124
-const min_width = 420
+const title_gap = 40
 const label_depth = 20
 const lane_gap = 4     // Between the badges of neighboring lanes.
 const badge_drop = 27  // From a lane's first or last dot down to its badge.
@@ -22,6 +22,14 @@ const origin_style = NameStyle {
   second_color: white,
 }
 
+const title_style = NameStyle {
+  first: Font { size: 18, is_bold: true },
+  second: Font { size: 16 },
+  spacing: 22,
+  first_color: "#ffd45c",
+  second_color: "#ffd45c",
+}
+
 const station_style = NameStyle {
   first: Font { size: 16, is_bold: true },
   second: Font { size: 14 },
@@ -29,7 +37,7 @@ const station_style = NameStyle {
 }
 
 // The header ends at y = 0, where the lanes begin.
-type Poster { strip: Strip, names: List<Names>, badges: List<Badge>, layout: Layout }
+type Poster { title: Names, strip: Strip, names: List<Names>, badges: List<Badge>, layout: Layout }
 
 pub fn draw(railway: Network, runs: [Run], origin: StationId) -> Text {
   strip = Strip(runs, origin)
@@ -37,12 +45,14 @@ pub fn draw(railway: Network, runs: [Run], origin: StationId) -> Text {
   badges = strip.lanes.map(lane => Badge(railway, lane.ride.service(runs)))
   extents = names.map(name => Extent { width: station_style.room_for(name), depth: label_depth })
   pitch = (badges.map(badge => badge.width()).max() else 0) + lane_gap
-  Poster { layout: Layout(strip, extents, pitch), strip, names, badges }.document()
+  title = railway.phrases.say(if strip.lanes.is_empty() { :no_trains } else { :title })
+  Poster { title, layout: Layout(strip, extents, pitch), strip, names, badges }.document()
 }
 
 fn Poster.document(self) -> Text {
   left = -@layout.pitch / 2
-  width = max(max(@layout.width - left, origin_style.room_for(@names[0])), min_width)
+  header_width = origin_style.room_for(@names[0]) + title_gap + title_style.room_for(@title)
+  width = max(@layout.width - left, header_width)
   page = Area {
     x: left - margin,
     y: -header_height,
@@ -58,9 +68,12 @@ fn Poster.document(self) -> Text {
 }
 
 fn Poster.header(self, page: Area) -> Html {
+  y = -header_height / 2
+  title_x = page.x + page.width - margin - title_style.room_for(@title)
   Html.join([
     svg.rectangle("header", Area { ..page, height: header_height }, ink),
-    origin_style.write("origin", @names[0], Point { x: page.x + margin, y: -62 }),
+    origin_style.write("origin", @names[0], Point { x: page.x + margin, y }),
+    title_style.write("title", @title, Point { x: title_x, y }),
   ])
 }
 

@@ -28,8 +28,12 @@ pub fn NameStyle.room_for(self, names: Names) -> Int {
   max(@first.room_for(names.first), @second.room_for(names.second))
 }
 
-// Writes both names to the right of `at`, centered on its height.
+// Writes both names to the right of `at`, centered on its height. A phrase may have only a first.
 pub fn NameStyle.write(self, class: Str, names: Names, at: Point) -> Html {
+  if names.second.is_empty() {
+    return svg.text(class, names.first, at, @first, @first_color)
+  }
+
   first = svg.text(class, names.first, at.moved(0, -@spacing / 2), @first, @first_color)
   second = svg.text(class, names.second, at.moved(0, @spacing / 2), @second, @second_color)
   "{first}{second}"
