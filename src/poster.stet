@@ -1,16 +1,17 @@
 // Draws one station's poster.
 import markup
-import ./layout { Extent, Layout, Point }
+import ./changes { Planner }
+import ./label { Label }
+import ./layout { Layout, Point, Turn }
 import ./network { Names, Network, StationId }
 import ./runs { Run }
 import ./strip { Strip }
-import ./style { Badge, NameStyle, ink, rule_color, white }
+import ./style { Badge, NameStyle, ink, rule_color, white, yellow }
 import ./svg { Area, Font }
 
 const margin = 48
 const header_height = 124
 const title_gap = 40
-const label_depth = 20
 const lane_gap = 4     // Between the badges of neighboring lanes.
 const badge_drop = 27  // From a lane's first or last dot down to its badge.
 
@@ -26,32 +27,42 @@ const title_style = NameStyle {
   first: Font { size: 18, is_bold: true },
   second: Font { size: 16 },
   spacing: 22,
-  first_color: "#ffd45c",
-  second_color: "#ffd45c",
-}
-
-const station_style = NameStyle {
-  first: Font { size: 16, is_bold: true },
-  second: Font { size: 14 },
-  spacing: 18,
+  first_color: yellow,
+  second_color: yellow,
 }
 
 // The header ends at y = 0, where the lanes begin.
-type Poster { title: Names, strip: Strip, names: List<Names>, badges: List<Badge>, layout: Layout }
+type Poster {
+  origin: Names,
+  title: Names,
+  strip: Strip,
+  labels: List<Label>,  // One for each place.
+  badges: List<Badge>,  // One for each lane.
+  interchanges: Set<StationId>,
+  layout: Layout,
+}
 
 pub fn draw(railway: Network, runs: [Run], origin: StationId) -> Text {
   strip = Strip(runs, origin)
-  names = strip.places.map(place => railway.stations[place.station].names)
+  planner = Planner(runs, origin)
+  labels = strip.places.map(place => Label(railway, planner, place.station))
+  transfers = labels.filter_map(label => label.transfer())
   badges = strip.lanes.map(lane => Badge(railway, lane.ride.service(runs)))
-  extents = names.map(name => Extent { width: station_style.room_for(name), depth: label_depth })
   pitch = (badges.map(badge => badge.width()).max() else 0) + lane_gap
-  title = railway.phrases.say(if strip.lanes.is_empty() { :no_trains } else { :title })
-  Poster { title, layout: Layout(strip, extents, pitch), strip, names, badges }.document()
+  Poster {
+    origin: railway.stations[origin].names,
+    title: railway.phrases.say(if strip.lanes.is_empty() { :no_trains } else { :title }),
+    layout: Layout(strip, labels.map(label => label.extent()), pitch),
+    interchanges: Set.of(transfers.map(transfer => transfer.station)),
+    strip,
+    labels,
+    badges,
+  }.document()
 }
 
 fn Poster.document(self) -> Text {
   left = -@layout.pitch / 2
-  header_width = origin_style.room_for(@names[0]) + title_gap + title_style.room_for(@title)
+  header_width = origin_style.room_for(@origin) + title_gap + title_style.room_for(@title)
   width = max(@layout.width - left, header_width)
   page = Area {
     x: left - margin,
@@ -62,9 +73,10 @@ fn Poster.document(self) -> Text {
 
   var content: List<Html> = [@header(page)]
   for place in 1..@strip.places.size { content.push(@row(place)) }
+  for lane in 0..@strip.lanes.size { content.push(@halos(lane)) }
   for lane in 0..@strip.lanes.size { content.push(@lane(lane)) }
 
-  svg.document("{@names[0].first} / {@names[0].second}", page, content)
+  svg.document("{@origin.first} / {@origin.second}", page, content)
 }
 
 fn Poster.header(self, page: Area) -> Html {
@@ -72,12 +84,12 @@ fn Poster.header(self, page: Area) -> Html {
   title_x = page.x + page.width - margin - title_style.room_for(@title)
   Html.join([
     svg.rectangle("header", Area { ..page, height: header_height }, ink),
-    origin_style.write("origin", @names[0], Point { x: page.x + margin, y }),
+    origin_style.write("origin", @origin, Point { x: page.x + margin, y }),
     title_style.write("title", @title, Point { x: title_x, y }),
   ])
 }
 
-// A station's names, and a thin rule that leads the eye to them across the lanes.
+// A station's label, and a thin rule that leads the eye to it across the lanes.
 fn Poster.row(self, place: Size) -> Html {
   row = @layout.rows[place]
   label = Point { x: @layout.label_x(place), y: row.y }
@@ -87,8 +99,17 @@ fn Poster.row(self, place: Size) -> Html {
       Area { x: row.x, y: row.y - 1, width: label.x - 8 - row.x, height: 2 },
       rule_color,
     ),
-    station_style.write("station", @names[place], label),
+    @labels[place].draw(label),
   ])
+}
+
+// Only dots are highlighted, so that no train seems to stop at a change that it runs through.
+fn Poster.halos(self, lane: Size) -> Html {
+  marks = @strip.lanes[lane].marks.filter(mark => {
+    mark.has_dot and @interchanges.has(@strip.places[mark.place].station)
+  })
+
+  Html.join(marks.map(mark => style.halo(@layout.point(mark.place, lane))))
 }
 
 // A departure's line, with its dots and a badge at each end.
@@ -98,7 +119,7 @@ fn Poster.lane(self, lane: Size) -> Html {
   start = Point { x: @layout.point(marks[1].place, lane).x, y: 0 }
   end = @layout.point(marks[marks.size - 1].place, lane).moved(0, badge_drop)
 
-  var turns = List<layout.Turn>()
+  var turns = List<Turn>()
   for at in 2..marks.size {
     if @layout.turn(marks[at - 1].place, marks[at].place, lane) is some(turn) { turns.push(turn) }
   }

@@ -8,6 +8,7 @@ pub const ink = "#16233b"
 pub const soft_ink = "#4b566b"
 pub const rule_color = "#d3d8e0"
 pub const white = "#ffffff"
+pub const yellow = "#ffd45c"
 
 // For services that have no color of their own.
 const palette: List<Text> = [
@@ -37,6 +38,13 @@ pub fn NameStyle.write(self, class: Str, names: Names, at: Point) -> Html {
   first = svg.text(class, names.first, at.moved(0, -@spacing / 2), @first, @first_color)
   second = svg.text(class, names.second, at.moved(0, @spacing / 2), @second, @second_color)
   "{first}{second}"
+}
+
+// The highlight behind a dot where a change is suggested.
+pub fn halo(center: Point) -> Html {
+  radius = 15
+  area = Area { x: center.x - radius, y: center.y - radius, width: 2 * radius, height: 2 * radius }
+  svg.rectangle("halo", area, yellow, radius)
 }
 
 // A service's code on its color, which identifies it even to people who can't tell colors apart.

@@ -40,6 +40,14 @@ pub fn ring(class: Str, center: Point, color: Str) -> Html {
     """
 }
 
+// A small arrow that points right. It's drawn, since a font may lack the character.
+pub fn arrow(center: Point, color: Str) -> Html {
+  """
+    <path class="arrow" d="M {center.x - 6} {center.y} h 11 m -4 -4 l 4 4 l -4 4" fill="none" stroke="{color}" stroke-width="2"/>
+
+    """
+}
+
 pub type Anchor = start | middle
 
 // Writes one line of text, whose middle is at the height of `at`.

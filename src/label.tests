@@ -1,0 +1,29 @@
+import ./runs { all_runs }
+import ./samples
+
+fn label_from_b(station: Str, lines: Str) -> Label {
+  railway = samples.railway("track A B C D E; {lines}")
+  runs = all_runs(railway)
+  Label(railway, Planner(runs, samples.station("B")), samples.station(station))
+}
+
+const express = "service X a | b; stops B E; "
+
+test "a skipped station says which trains to take, and names the change in both languages" {
+  label = label_from_b("D", express + "service L a | b; stops D E")
+  expect label.note?.words == Names { first: "Change at Gorsaf E", second: "Station E" }
+  expect label.transfer()?.first.code == "X" and label.transfer()?.second.code == "L"
+}
+
+test "a skipped station that one change can't reach says that there's no direct train" {
+  label = label_from_b("D", express)
+  expect label.note?.words.first == "No direct train" and label.transfer() is none
+}
+
+test "a station that only some trains skip has no note" {
+  expect label_from_b("D", express + "service L a | b; stops B D").note is none
+}
+
+test "nobody is told how to get to where they are" {
+  expect label_from_b("B", "service X a | b; stops B C A; one-way").note is none
+}
