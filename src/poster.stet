@@ -1,6 +1,7 @@
 // Draws one station's poster.
 import markup
 import ./changes { Planner }
+import ./key { Key }
 import ./label { Label }
 import ./layout { Layout, Point, Turn }
 import ./network { Names, Network, StationId }
@@ -12,6 +13,8 @@ import ./svg { Area, Font }
 const margin = 48
 const header_height = 124
 const title_gap = 40
+const key_gap = 24  // Above the key's panel, and inside its top and bottom.
+const key_color = "#eef1f5"
 const lane_gap = 4     // Between the badges of neighboring lanes.
 const badge_drop = 27  // From a lane's first or last dot down to its badge.
 
@@ -40,6 +43,7 @@ type Poster {
   badges: List<Badge>,  // One for each lane.
   interchanges: Set<StationId>,
   layout: Layout,
+  key: Key,
 }
 
 pub fn draw(railway: Network, runs: [Run], origin: StationId) -> Text {
@@ -48,12 +52,15 @@ pub fn draw(railway: Network, runs: [Run], origin: StationId) -> Text {
   labels = strip.places.map(place => Label(railway, planner, place.station))
   transfers = labels.filter_map(label => label.transfer())
   badges = strip.lanes.map(lane => Badge(railway, lane.ride.service(runs)))
+  shown = badges + transfers.map(transfer => transfer.second)
+  services = Set.of(shown.map(badge => badge.service)).keys().sorted()
   pitch = (badges.map(badge => badge.width()).max() else 0) + lane_gap
   Poster {
     origin: railway.stations[origin].names,
     title: railway.phrases.say(if strip.lanes.is_empty() { :no_trains } else { :title }),
     layout: Layout(strip, labels.map(label => label.extent()), pitch),
     interchanges: Set.of(transfers.map(transfer => transfer.station)),
+    key: Key(railway, services, has_changes: not transfers.is_empty()),
     strip,
     labels,
     badges,
@@ -63,19 +70,23 @@ pub fn draw(railway: Network, runs: [Run], origin: StationId) -> Text {
 fn Poster.document(self) -> Text {
   left = -@layout.pitch / 2
   header_width = origin_style.room_for(@origin) + title_gap + title_style.room_for(@title)
-  width = max(@layout.width - left, header_width)
-  page = Area {
+  width = max(max(@layout.width - left, header_width), @key.column_width)
+  panel = Area {
     x: left - margin,
-    y: -header_height,
+    y: @layout.height + key_gap,
     width: width + 2 * margin,
-    height: header_height + @layout.height + margin,
+    height: @key.height(width) + 2 * key_gap,
   }
+
+  page = Area { ..panel, y: -header_height, height: header_height + panel.y + panel.height }
 
   var content: List<Html> = [@header(page)]
   for place in 1..@strip.places.size { content.push(@row(place)) }
   for lane in 0..@strip.lanes.size { content.push(@halos(lane)) }
   for lane in 0..@strip.lanes.size { content.push(@lane(lane)) }
 
+  content.push(svg.rectangle("panel", panel, key_color))
+  content.push(@key.draw(Point { x: left, y: panel.y + key_gap }, width))
   svg.document("{@origin.first} / {@origin.second}", page, content)
 }
 

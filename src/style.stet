@@ -48,14 +48,18 @@ pub fn halo(center: Point) -> Html {
 }
 
 // A service's code on its color, which identifies it even to people who can't tell colors apart.
-pub data Badge { code: Text, color: Text }
+pub data Badge { service: ServiceId, code: Text, color: Text }
 
 const badge_font = Font { size: 12, is_bold: true }
 const badge_height = 20
 
 pub fn Badge.new(railway: Network, id: ServiceId) -> Badge {
   service = railway.services[id]
-  Badge { code: service.code, color: service.color else palette[Int(id) % palette.size] }
+  Badge {
+    service: id,
+    code: service.code,
+    color: service.color else palette[Int(id) % palette.size],
+  }
 }
 
 pub fn Badge.width(self) -> Int {
