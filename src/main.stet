@@ -1,19 +1,22 @@
-// strips NETWORK --station CODE
+// strips NETWORK [--station CODE] [--out FOLDER]
 import cli
 import io
 import system
-import ./network { Network }
+import ./network { Network, Station, StationId }
 import ./network_file
 import ./poster
 import ./runs { all_runs }
 
-// Draws where the trains from a station go, as an SVG.
+// Draws where the trains from each station go, as an SVG per station.
 data Options {
   network: cli.File,  // the file of stations, tracks and services
-  station: Text,      // the station to draw
-}
+  station: Text?,     // draw only this station, and print it unless there's an --out
+  out: cli.File?,     // save each poster in this folder, as CODE.svg
+} where station is not none or out is not none, "give --out, --station or both"
 
-Options is cli.Cli { network as "NETWORK", station as "-s --station CODE" }
+Options is cli.Cli {
+  network as "NETWORK", station as "-s --station CODE", out as "-o --out FOLDER"
+}
 
 data Failure { exit_code: u8, message: Text }
 
@@ -31,12 +34,45 @@ fn read_network(file: cli.File) -> Network {
   }
 }
 
+fn chosen_stations(railway: Network, code: Text?) -> List<StationId> {
+  wanted = code else return List.filled_by(railway.stations.size, at => StationId(at))
+  station = railway.find_station(wanted)
+    else fail Failure { exit_code: bad_request, message: "there's no station {wanted}" }
+
+  [station]
+}
+
+fn poster_path(folder: Path, station: Station) -> Path { "{folder}/{station.code}.svg" }
+
+fn save_posters(railway: Network, stations: [StationId], folder: Path, input: Path) {
+  for id in stations {
+    if io.is_same_file(poster_path(folder, railway.stations[id]), input) {
+      message = "{railway.stations[id].code}.svg would replace the network file"
+      fail Failure { exit_code: bad_request, message }
+    }
+  }
+
+  io.make_folders(folder)
+  runs = all_runs(railway)
+  for id in stations {
+    io.save(poster_path(folder, railway.stations[id]), poster.draw(railway, runs, id))
+  }
+}
+
+fn print_posters(railway: Network, stations: [StationId]) {
+  runs = all_runs(railway)
+  io.with_stdout(add => for id in stations { add(poster.draw(railway, runs, id)) })
+}
+
 fn run(options: Options) {
   railway = read_network(options.network)
-  origin = railway.find_station(options.station)
-    else fail Failure { exit_code: bad_request, message: "there's no station {options.station}" }
-
-  io.with_stdout(add => add(poster.draw(railway, all_runs(railway), origin))) catch e {
+  stations = chosen_stations(railway, options.station)
+  {
+    match options.out {
+      some(folder) => save_posters(railway, stations, folder.path(), options.network.path())
+      none => print_posters(railway, stations)
+    }
+  } catch io.Error(e) {
     fail Failure { exit_code: lost_output, message: "{e}" }
   }
 }

@@ -1,5 +1,5 @@
 // These tests run the real main on a simulated machine.
-import server/scenarios { CommandResult, run_command, start_command }
+import server/scenarios { CommandResult, read_file, run_command, start_command, write_file }
 
 const line = """
   station A Aber | Mouth
@@ -33,6 +33,32 @@ test "a station where no train stops has a poster that says so" with scenarios {
   })
 }
 
+test "every station's poster is saved" with scenarios {
+  with_tool(() => {
+    expect run_command("line --out new/posters") == CommandResult {}
+    for code in ["A", "B", "C"] {
+      expect read_file("new/posters/{code}.svg") == run_command("line -s {code}").stdout
+    }
+  })
+}
+
+test "one station's poster is saved alone" with scenarios {
+  with_tool(() => {
+    expect run_command("line -s c -o posters") == CommandResult {}
+    expect read_file("posters/C.svg") is not none and read_file("posters/A.svg") is none
+  })
+}
+
+test "the network file is never replaced" with scenarios {
+  with_tool(() => {
+    write_file("B.svg", line)
+    expect run_command("B.svg -o .")
+      == CommandResult { exit_code: 2, stderr: "strips: B.svg would replace the network file\n" }
+
+    expect read_file("B.svg") == line and read_file("A.svg") is none
+  })
+}
+
 test "each kind of failure has its message and exit code" with scenarios {
   with_tool(() => {
     expect run_command("bad -s A") == CommandResult {
@@ -40,6 +66,8 @@ test "each kind of failure has its message and exit code" with scenarios {
       stderr: "strips: line 2: there's no station A above this line\n",
     }
 
+    expect run_command("line").exit_code == 2
+    expect run_command("line -o bad").exit_code == 3
     expect run_command("line -s Z")
       == CommandResult { exit_code: 2, stderr: "strips: there's no station Z\n" }
 

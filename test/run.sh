@@ -29,6 +29,10 @@ END
 expect_exit 0 "$PROGRAM" line --station A
 expect_text out '>Bryn</text>'
 
+expect_exit 0 "$PROGRAM" line --out new/posters
+diff out /dev/null
+expect_text new/posters/B.svg '<title>Bryn / Hill</title>'
+
 expect_exit 2 "$PROGRAM" missing --station A
 expect_text err 'no such file or folder'
 
