@@ -1,3 +1,6 @@
+import ./model { Call, Plan, Plans }
+import ./network_file
+import ./reading { Element, Sign }
 import ./runs { all_runs }
 import ./samples
 
@@ -22,4 +25,113 @@ test "the key names the services that leave or are changed to, once each, and no
   expect not poster.contains("Shuttle")
   expect not poster_of("E", lines).contains("Change here")
   expect not poster_of("H", lines).contains("Train stops")
+}
+
+fn drawing_of(plans: [Plan], origin: Int) -> List<Element> {
+  railway = network_file.parse(model.network_text(plans))
+  reading.elements(draw(railway, all_runs(railway), StationId(origin)))
+}
+
+// Which station a sign is for. It has to have both names, whole.
+fn station_of(sign: Sign) -> Int {
+  station = model.first_names.find(sign.names[0]) else panic("{sign.names} isn't a station")
+  expect sign.names == [model.first_names[station], model.second_names[station]]
+  station
+}
+
+fn service_of(code: Text) -> Int {
+  model.service_codes.find(code) else panic("{code} isn't a service")
+}
+
+fn check_lines(plans: [Plan], origin: Int, drawing: [Element], signs: [Sign]) {
+  var drawn = List<(Int, List<Call>)>(), dot_count = 0
+  var ways = Set<List<Int>>()
+  for line in reading.lines(drawing, signs) {
+    expect line.codes.size == 2 and line.codes[0] == line.codes[1]
+    service = service_of(line.codes[0])
+    trip: List<Call> = line.passed.map(((sign, has_dot)) => (station_of(sign), has_dot))
+    expect plans[service].trips_from(origin).has(trip)
+    expect not drawn.has((service, trip))
+    drawn.push((service, trip))
+    dot_count += 1 + trip.count(call => call.1)
+    for end in 1..=trip.size { ways.add(trip[..end].map(call => call.0)) }
+  }
+
+  // No dot is off the lines, and lines that have come the same way share their signs.
+  expect drawing.count(element => element.is_a("dot")) == dot_count
+  expect signs.size == ways.size
+
+  for service, plan in plans {
+    for trip in plan.trips_from(origin) {
+      expect drawn.any(line => line.0 == service and line.1.first_items(trip.size) == trip)
+    }
+  }
+}
+
+fn check_note(plans: [Plan], origin: Int, sign: Sign) {
+  destination = station_of(sign)
+  if destination == origin or plans.any(plan => plan.carries(origin, destination)) {
+    expect sign.note.is_empty() and sign.codes.is_empty()
+    return
+  }
+
+  changes = List.filled_by(model.station_count, at => at).filter(at => {
+    plans.any(plan => plan.carries(origin, at)) and plans.any(plan => plan.carries(at, destination))
+  })
+
+  if changes.is_empty() {
+    expect sign.note == ["No direct train"] and sign.codes.is_empty()
+    return
+  }
+
+  expect sign.codes.size == 2
+  expect changes.any(at => {
+    sign.note == ["Change at {model.first_names[at]}", model.second_names[at]]
+      and plans[service_of(sign.codes[0])].carries(origin, at)
+      and plans[service_of(sign.codes[1])].carries(at, destination)
+  })
+}
+
+fn check_nothing_is_covered(drawing: [Element]) {
+  page = (drawing.first_where(element => element.is_a("paper")) else panic("no paper")).bounds()
+  lanes = drawing.filter(element => element.is_a("lane"))
+  texts =
+    drawing.filter(element => element.get("text-anchor") == "start").map(text => text.bounds())
+  symbols = drawing.filter(element => element.get("class") is "dot" | "badge" | "halo" | "rule")
+  shapes =
+    symbols.map(symbol => symbol.bounds()) + lanes.flat_map(lane => lane.pieces(is_squared: false))
+
+  expect (texts + shapes).all(bounds => page.holds(bounds))
+  for at, text in texts {
+    expect not texts[..at].any(other => other.touches(text))
+    expect not shapes.any(shape => shape.touches(text))
+  }
+
+  squared = lanes.map(lane => lane.pieces(is_squared: true))
+  for at, lane in squared {
+    expect not squared[..at].any(other => other.any(a => lane.any(b => a.touches(b))))
+  }
+}
+
+fn check_every_poster(plans: [Plan]) {
+  for origin in 0..model.station_count {
+    drawing = drawing_of(plans, origin)
+    signs = reading.signs(drawing)
+    expect drawing.filter(element => element.is_a("origin")).map(text => text.words())
+      == [model.first_names[origin], model.second_names[origin]]
+
+    check_lines(plans, origin, drawing, signs)
+    for sign in signs { check_note(plans, origin, sign) }
+    check_nothing_is_covered(drawing)
+  }
+}
+
+test "what a traveler reads from a poster agrees with the model" (plans: Plans) {
+  set_time_limit(120s)
+  check_every_poster(plans)
+}
+
+test "so does what they read on a busy railway" {
+  set_time_limit(120s)
+  for seed in 0..100 { check_every_poster(model.busy_plans(u64(seed))) }
 }

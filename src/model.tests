@@ -1,0 +1,118 @@
+// Generated railways, and a plain model of their trains that calls none of the program's code.
+import random
+
+pub const station_count = 7
+
+// Lengths and scripts vary, so that some labels are much wider than their neighbors.
+pub const first_names: List<Text> = [
+  "Y", "京都", "Llanfairpwllgwyngyllgogerychwyrndrobwll", "Tŷ Glas", "Щукино", "WWW", "Pen",
+]
+
+pub const second_names: List<Text> = [
+  "A station with a long second name",
+  "Kyōto",
+  "PG",
+  "Blue House",
+  "Shchukino",
+  "iii",
+  "Pen",
+]
+
+pub const service_codes: List<Text> = ["X", "S1", "RE70", "L", "M", "N"]
+
+// Most moves go to the next station, so that services often share a trunk before they part.
+pub table Move | distance: Int {
+  next         | 1
+  next_again   | 1
+  jump         | 2
+  back         | -1
+}
+
+pub data Step { move: Move, is_stop: Bool }
+
+pub data Plan { start: Start, steps: Steps, is_one_way: Bool, is_circular: Bool }
+
+type Start = Int where 0 <= it < station_count
+type Steps = List<Step> where 1 <= it.size <= 8
+pub type Plans = List<Plan> where it.size <= 6
+
+// Generated railways tend to be small, so these have all six services, starting close together.
+pub fn busy_plans(seed: u64) -> List<Plan> {
+  var rng = random.new(seed), plans = List<Plan>()
+  for _ in service_codes {
+    var steps = List<Step>()
+    for _ in 0..2 + rng.below(7) {
+      steps.push(Step { move: Move.all[rng.below(Move.all.size)], is_stop: rng.below(2) == 0 })
+    }
+
+    plans.push(Plan {
+      start: rng.below(3),
+      steps,
+      is_one_way: rng.below(3) == 0,
+      is_circular: rng.below(5) == 0,
+    })
+  }
+
+  plans
+}
+
+// A station, and whether the train stops there.
+pub type Call = (Int, Bool)
+
+fn Plan.calls(self) -> List<Call> {
+  var calls: List<Call> = [(@start, true)], station: Int = @start
+  for step in @steps {
+    station = (station + step.move.distance).floor_mod(station_count)
+    calls.push((station, step.is_stop))
+  }
+
+  if @is_circular and station != @start { calls.push((@start, true)) }
+  calls[calls.size - 1].1 = true
+  calls
+}
+
+// Each service gets a track of its own, so its route is just what's listed for it.
+pub fn network_text(plans: [Plan]) -> Text {
+  var text = ""
+  for at in 0..station_count {
+    text.add("station {at} {first_names[at]} | {second_names[at]}\n")
+  }
+
+  for at, plan in plans {
+    stops =
+      plan.calls().map(((station, is_stop)) => if is_stop { "{station}" } else { "({station})" })
+    text.add("track {plan.calls().map(call => "{call.0}").join(" ")}\n")
+    text.add("service {service_codes[at]} Trên | Train\nstops {stops.join(" ")}\n")
+    if plan.is_one_way { text.add("one-way\n") }
+    if plan.is_circular { text.add("circular\n") }
+  }
+
+  text
+}
+
+// What a traveler passes on each of a service's trains, from getting on at `origin` to the last
+// stop before the train ends or is back.
+pub fn Plan.trips_from(self, origin: Int) -> List<List<Call>> {
+  directions: List<List<Call>> = if @is_one_way {
+    [@calls()]
+  } else {
+    [@calls(), @calls().reversed()]
+  }
+
+  var trips = List<List<Call>>()
+  for calls in directions {
+    for at, call in calls {
+      if call != (origin, true) { continue }
+      ahead = if @is_circular { calls[at + 1..] + calls[1..at + 1] } else { copy calls[at + 1..] }
+      var trip = copy ahead[..ahead.find((origin, true)) else ahead.size]
+      while trip.last() is some((_, false)) { _ = trip.pop() }
+      if not trip.is_empty() { trips.push(trip) }
+    }
+  }
+
+  trips
+}
+
+pub fn Plan.carries(self, from: Int, to: Int) -> Bool {
+  @trips_from(from).any(trip => trip.has((to, true)))
+}

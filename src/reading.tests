@@ -1,0 +1,144 @@
+// Reads a finished SVG as a traveler would, by what's drawn where. It knows nothing of the layout.
+import ./text_width
+
+// One line of the SVG.
+pub data Element { source: Text }
+
+pub fn elements(svg: Str) -> List<Element> { svg.lines().map(source => Element { source }) }
+
+pub fn Element.get(self, attribute: Str) -> Str {
+  (_, some(rest)) = @source.cut_text(" {attribute}=\"") else return ""
+  rest.cut('"').0
+}
+
+fn number(text: Str) -> Int { text.to_int() else panic("'{text}' isn't a number") }
+
+pub fn Element.int(self, attribute: Str) -> Int { number(@get(attribute)) }
+
+pub fn Element.is_a(self, class: Str) -> Bool { @get("class") == class }
+
+pub fn Element.words(self) -> Text {
+  (@source.cut('>').1 else "").cut('<').0.replace("&#39;", "'")
+}
+
+pub data Bounds { left: Int, top: Int, right: Int, bottom: Int }
+
+pub fn Bounds.touches(self, other: Bounds) -> Bool {
+  @left < other.right and other.left < @right and @top < other.bottom and other.top < @bottom
+}
+
+pub fn Bounds.holds(self, inner: Bounds) -> Bool {
+  @left <= inner.left and inner.right <= @right and @top <= inner.top and inner.bottom <= @bottom
+}
+
+// The bounds of a rectangle, a dot or a text that starts at its x.
+pub fn Element.bounds(self) -> Bounds {
+  if @source.starts_with("<circle") {
+    return around(@int("cx"), @int("cy"), @int("cx"), @int("cy"), 9)
+  }
+
+  x = @int("x")
+  y = @int("y")
+  if @source.starts_with("<rect") {
+    return around(x, y, x + @int("width"), y + @int("height"), 0)
+  }
+
+  size = @int("font-size")
+  around(x, y - size * 8 / 10, x + text_width.room_for(@words(), size), y + size * 2 / 10, 0)
+}
+
+fn around(left: Int, top: Int, right: Int, bottom: Int, border: Int) -> Bounds {
+  Bounds { left: left - border, top: top - border, right: right + border, bottom: bottom + border }
+}
+
+// The bounds of each piece of a lane, in order. With `is_squared`, its corners are right angles.
+pub fn Element.pieces(self, is_squared: Bool) -> List<Bounds> {
+  words = @get("d").words().list()
+  var pieces = List<Bounds>(), x = number(words[1]), y = number(words[2])
+  for at, word in words {
+    (to_x, to_y) = match word {
+      "V" => (x, number(words[at + 1]))
+      "H" => (number(words[at + 1]), y)
+      "A" => (number(words[at + 6]), number(words[at + 7]))
+      else => continue
+    }
+
+    expect x <= to_x and y <= to_y  // A lane never goes back on itself.
+    if word == "A" and is_squared {
+      (corner_x, corner_y) = if words[at + 5] == "0" { (x, to_y) } else { (to_x, y) }
+      pieces.push(around(x, y, corner_x, corner_y, 4))
+      pieces.push(around(corner_x, corner_y, to_x, to_y, 4))
+    } else {
+      pieces.push(around(x, y, to_x, to_y, 4))
+    }
+
+    x = to_x
+    y = to_y
+  }
+
+  pieces
+}
+
+// A station as it's shown: where its rule is, its two names, and its note's codes and words.
+pub data Sign { rule: Bounds, names: List<Text>, codes: List<Text>, note: List<Text> }
+
+pub fn signs(drawing: [Element]) -> List<Sign> {
+  drawing.filter(element => element.is_a("rule")).map(element => {
+    rule = element.bounds()
+    names = texts_in(drawing, "station", around(rule.right, rule.top, rule.right, rule.top, 20))
+    area = note_area(drawing, rule)
+    Sign {
+      rule,
+      names,
+      codes: texts_in(drawing, "code", area),
+      note: texts_in(drawing, "note", area),
+    }
+  })
+}
+
+// A note begins right under the names, with a badge or with its words. The area reaches to where
+// its words start, and is just that first spot if there's no note.
+fn note_area(drawing: [Element], rule: Bounds) -> Bounds {
+  start = around(rule.right, rule.top + 22, rule.right + 10, rule.top + 54, 0)
+  if not drawing.any(element => element.is_a("badge") and element.bounds().touches(start)) {
+    return start
+  }
+
+  words = drawing.filter(text => {
+    text.is_a("note") and text.int("x") > start.left and start.top < text.int("y") < start.bottom
+  })
+
+  Bounds {
+    ..start,
+    right: words.map(text => text.int("x")).min() else panic("a note has no words"),
+  }
+}
+
+fn texts_in(drawing: [Element], class: Str, area: Bounds) -> List<Text> {
+  drawing
+    .filter(
+      text => text.is_a(class)
+        and area.holds(around(text.int("x"), text.int("y"), text.int("x"), text.int("y"), 0))
+    )
+    .map(text => text.words())
+}
+
+// A lane's codes from top to bottom, and the signs that it passes, with whether each has a dot.
+pub data Line { codes: List<Text>, passed: List<(Sign, Bool)> }
+
+pub fn lines(drawing: [Element], all_signs: [Sign]) -> List<Line> {
+  dots = drawing.filter(element => element.is_a("dot")).map(dot => dot.bounds())
+  drawing.filter(element => element.is_a("lane")).map(lane => {
+    var line = Line { codes: [], passed: [] }
+    for piece in lane.pieces(is_squared: false) {
+      line.codes.append(texts_in(drawing, "code", piece))
+      for sign in all_signs.sorted_by(each_sign => each_sign.rule.top) {
+        if not sign.rule.touches(piece) { continue }
+        crossing = Bounds { ..sign.rule, left: piece.left, right: piece.right }
+        line.passed.push((sign, dots.any(dot => dot.holds(crossing))))
+      }
+    }
+
+    line
+  })
+}
