@@ -1,0 +1,78 @@
+#!/bin/sh
+# Has a real browser measure every text on some awkward posters, in the usual font and in a wide one.
+# No text may touch another, cross a lane or leave the page. It runs in an empty folder.
+set -eu
+
+if ! command -v chromium > /dev/null; then
+  echo "chromium isn't installed" > "$SKIP_FILE"
+  exit 0
+fi
+
+cat > railway <<'END'
+station A Llanfairpwllgwyngyllgogerychwyrndrobwllllantysiliogogogoch | WWW MMM www mmm
+station B ЩУКИНО ШОССЕ ЖУЖЖАЩЕЕ | Шишкин лес
+station C תל אביב (מרכז) | تل أبيب المركز
+station D Đông Hưng Ửng Ợ | <East> & "West"
+station E 京都 🚄 서울역 | Θεσσαλονίκη
+station F HOOGHOUDT QUAY NORD | ᖃᙵᖏᙱᖐ
+station G i | illicit little frill, trill - (lift)
+track A B C D
+track B E
+track B F G
+service RE70 Ωμέγα | Omega
+  stops A D
+service S1 Один | One
+  stops D C B E
+service W Mmmm | Wwww
+  stops A B F G
+END
+
+"$PROGRAM" railway --out posters
+
+{
+  echo '<!doctype html><meta charset="utf-8"><style>.wide text { font-family: "DejaVu Sans" }</style>'
+  cat posters/*.svg
+  echo '<div class="wide">'
+  cat posters/*.svg
+  cat <<'END'
+</div><script>
+const touch = (a, b) =>
+  a.x < b.x + b.width && b.x < a.x + a.width && a.y < b.y + b.height && b.y < a.y + a.height;
+const holds = (a, b) =>
+  a.x <= b.x && b.x + b.width <= a.x + a.width && a.y <= b.y && b.y + b.height <= a.y + a.height;
+
+// The measured width, with the font size as the height. A measured height includes line spacing.
+function box(text) {
+  const { x, width } = text.getBBox(), size = Number(text.getAttribute("font-size"));
+  return { x, width, y: Number(text.getAttribute("y")) - 0.8 * size, height: size };
+}
+
+function lanePoints(svg) {
+  return [...svg.querySelectorAll(".lane")].flatMap(lane =>
+    Array.from({ length: lane.getTotalLength() / 4 }, (_, step) => {
+      const { x, y } = lane.getPointAtLength(step * 4);
+      return { x: x - 4, y: y - 4, width: 8, height: 8 };
+    }));
+}
+
+const faults = [], posters = document.querySelectorAll("svg");
+for (const svg of posters) {
+  const texts = [...svg.querySelectorAll("text")], boxes = texts.map(box), lanes = lanePoints(svg);
+  texts.forEach((text, at) => {
+    const isCode = text.classList.contains("code");
+    const room = isCode ? text.previousElementSibling.getBBox() : svg.viewBox.baseVal;
+    const obstacles = boxes.slice(0, at).concat(isCode ? [] : lanes);
+    if (!holds(room, boxes[at]) || obstacles.some(other => touch(other, boxes[at]))) {
+      faults.push(text.textContent);
+    }
+  });
+}
+
+document.body.textContent = `${posters.length} posters, ${faults.length} faults ${faults.join("; ")}`;
+</script>
+END
+} > page.html
+
+timeout 120 chromium --headless --no-sandbox --disable-gpu --user-data-dir="$PWD/profile" \
+  --dump-dom "file://$PWD/page.html" > measured 2> log || { cat log; exit 1; }
+grep -qF '14 posters, 0 faults' measured || { tail -c 2000 measured; exit 1; }
