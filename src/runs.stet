@@ -24,6 +24,12 @@ pub spec fn arrives(runs: [Run], ride: Ride, station: StationId) -> Bool {
 }
 
 pub fn all_runs(railway: Network) -> List<Run> {
+  // No run stops or passes anywhere that its service doesn't.
+  claim every run in result {
+    Int(run.service) < railway.services.size
+      and every visit in run.visits { railway.services[run.service].route.has(visit) }
+  }
+
   var runs = List<Run>()
   for id: ServiceId, service in railway.services {
     visits = whole_trip(service)
@@ -75,7 +81,12 @@ fn covers(runs: [Run], longer: Ride, shorter: Ride) -> Bool {
 }
 
 // The visits from boarding to alighting, including both.
-pub fn Ride.visits(self, runs: [Run]) -> [Visit] { runs[@run].visits[@board..@alight + 1] }
+pub fn Ride.visits(self, runs: [Run]) -> [Visit] {
+  claim result.size == @alight - @board + 1
+  claim every at in 0..result.size { result[at] == runs[@run].visits[@board + at] }
+
+  runs[@run].visits[@board..@alight + 1]
+}
 
 // How many stations further on the ride ends.
 pub fn Ride.length(self) -> Int { @alight - @board }
