@@ -88,10 +88,6 @@ fn rides_from(runs: [Run], origin: StationId) -> List<Ride> {
 
   var rides = List<Ride>()
   for index, run in runs {
-    invariant every ride: Ride {
-      if leaves(runs, ride, origin) and ride.run < index { rides.has(ride) }
-    }
-
     for board, visit in run.visits {
       invariant every ride: Ride {
         if leaves(runs, ride, origin) and (ride.run, ride.board) < (index, board) {
@@ -124,10 +120,6 @@ fn rides_to(runs: [Run], destination: StationId) -> List<Ride> {
 
   var rides = List<Ride>()
   for index, run in runs {
-    invariant every ride: Ride {
-      if arrives(runs, ride, destination) and ride.run < index { rides.has(ride) }
-    }
-
     for alight, visit in run.visits {
       invariant every ride: Ride {
         if arrives(runs, ride, destination) and (ride.run, ride.alight) < (index, alight) {
