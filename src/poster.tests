@@ -92,6 +92,18 @@ fn check_note(plans: [Plan], origin: Int, sign: Sign) {
   })
 }
 
+// Every dot at a suggested change is highlighted, and nothing else on the strip is.
+fn check_halos(drawing: [Element], signs: [Sign]) {
+  changes =
+    signs.filter(sign => signs.any(other => other.note.first() == "Change at {sign.names[0]}"))
+  strip = drawing[..drawing.find_where(element => element.is_a("panel")) else panic("no key")]
+  halos = strip.filter(element => element.is_a("halo")).map(halo => halo.bounds())
+  dots = strip.filter(element => element.is_a("dot")).map(dot => dot.bounds())
+  change_dots = dots.filter(dot => changes.any(sign => sign.rule.touches(dot)))
+  expect halos.size == change_dots.size
+  expect change_dots.all(dot => halos.any(halo => halo.holds(dot)))
+}
+
 fn check_nothing_is_covered(drawing: [Element]) {
   page = (drawing.first_where(element => element.is_a("paper")) else panic("no paper")).bounds()
   lanes = drawing.filter(element => element.is_a("lane"))
@@ -122,6 +134,7 @@ fn check_every_poster(plans: [Plan]) {
 
     check_lines(plans, origin, drawing, signs)
     for sign in signs { check_note(plans, origin, sign) }
+    check_halos(drawing, signs)
     check_nothing_is_covered(drawing)
   }
 }
