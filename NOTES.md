@@ -21,3 +21,19 @@
 5. Both names of every station are printed whole, with nothing over them and nothing off the edge.
 
 ## Other rules
+- A station that some train from here stops at gets no advice, however slow that train is, and even
+  if its dot is on another branch.
+- Only journeys with one change are suggested. A skipped station that needs more, or can't be
+  reached, says "No direct train".
+- The best change is the one that travels past the fewest stations, then the one with the fewest
+  stops, and then the first found in the file's order. It may be beyond the destination.
+- The trunk is the way that the most trains take, and then the longest. Each direction out of the
+  station hangs from the header separately.
+- Routes that part don't join again, so a station that's reached in two ways is on both branches.
+- A train that comes back to call here again is drawn as far as its last stop before that.
+- Both names are printed even if they're the same. A name can't be blank, or hold a | or a control
+  character.
+- A station that no train leaves still gets a poster, which says so.
+- The palette has ten colors, which are given out in the file's order and then repeat.
+- `--out` makes its folder and replaces posters of the same name, but never the network file. It
+  leaves other files alone, such as the poster of a station that has closed.
