@@ -19,10 +19,10 @@ pub data Service {
   code: Text,
   names: Names,
   color: Color?,
-  route: List<Visit>,  // A circular service's route ends at the station where it begins.
+  route: List<Visit>,
   is_one_way: Bool,
   is_circular: Bool,
-}
+} where route.size >= 2 and (not is_circular or route[0] == route[route.size - 1])
 
 pub data Network { stations: List<Station>, services: List<Service>, phrases: Phrases }
 

@@ -23,7 +23,48 @@ pub spec fn arrives(runs: [Run], ride: Ride, station: StationId) -> Bool {
   is_ride(runs, ride) and runs[ride.run].visits[ride.alight].station == station
 }
 
+// Whether a train follows the service's route from end to end, or twice around a circle.
+spec fn goes_forward(visits: [Visit], service: Service) -> Bool {
+  lap = service.route.size - 1
+  visits.size == (if service.is_circular { 2 * lap + 1 } else { lap + 1 })
+    and every at in 0..visits.size {
+      visits[at] == service.route[if at <= lap { at } else { at - lap }]
+    }
+}
+
+spec fn goes_backward(visits: [Visit], service: Service) -> Bool {
+  goes_forward(visits.reversed(), service)
+}
+
+spec fn is_trip_of(visits: [Visit], service: Service) -> Bool {
+  goes_forward(visits, service) or (not service.is_one_way and goes_backward(visits, service))
+}
+
+spec fn runs_each_way(runs: [Run], id: Int, service: Service) -> Bool {
+  forward = any run in runs { Int(run.service) == id and goes_forward(run.visits, service) }
+  backward = any run in runs {
+    Int(run.service) == id and goes_backward(run.visits, service)
+  }
+
+  forward and (backward or service.is_one_way)
+}
+
+// Whether each run is a trip that its service makes, and each such trip is a run.
+pub spec fn are_runs_of(runs: [Run], railway: Network) -> Bool {
+  are_real = every run in runs {
+    Int(run.service) < railway.services.size
+      and is_trip_of(run.visits, railway.services[run.service])
+  }
+
+  are_real and every id, service in railway.services { runs_each_way(runs, id, service) }
+}
+
 pub fn all_runs(railway: Network) -> List<Run> {
+  claim are_runs_of(result, railway)
+
+  // They're in the file's order, which settles ties between changes.
+  claim every at in 1..result.size { Int(result[at - 1].service) <= Int(result[at].service) }
+
   // No run stops or passes anywhere that its service doesn't.
   claim every run in result {
     Int(run.service) < railway.services.size
