@@ -1,14 +1,10 @@
 // Works out where to change for a station that no train from here stops at.
 import ./network { StationId }
-import ./runs { Ride, Run, arrives, leaves }
+import ./runs { Ride, Run, arrives, goes, leaves }
 
 pub data Change { first: Ride, second: Ride }
 
 pub type Advice = direct | change(Change) | no_single_change
-
-spec fn goes(runs: [Run], ride: Ride, from: StationId, to: StationId) -> Bool {
-  leaves(runs, ride, from) and arrives(runs, ride, to)
-}
 
 // Whether the first train goes from the origin to a station where both call, and the second goes on
 // from there to the destination.

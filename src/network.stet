@@ -26,6 +26,18 @@ pub data Service {
 
 pub data Network { stations: List<Station>, services: List<Service>, phrases: Phrases }
 
+// Whether a traveler can get on a service at one station and off at another, by its list of stops
+// alone.
+pub spec fn carries(service: Service, from: StationId, to: StationId) -> Bool {
+  any on, start in service.route {
+    any off, end in service.route {
+      start == Visit { station: from, is_stop: true }
+        and end == Visit { station: to, is_stop: true }
+        and (on < off or (off < on and not service.is_one_way) or service.is_circular)
+    }
+  }
+}
+
 fn is_color(text: Str) -> Bool {
   text.size == 7 and text[0] == '#' and text.bytes[1..].all(byte => byte.to_digit(16) is not none)
 }

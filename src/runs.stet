@@ -1,5 +1,7 @@
 // The trips that trains make, and the parts of them that lie ahead of a traveler.
-import ./network { Network, Service, ServiceId, StationId, Visit }
+part proofs/runs
+
+import ./network { Network, Service, ServiceId, StationId, Visit, carries }
 
 // A service's trip in one direction.
 pub data Run { service: ServiceId, visits: List<Visit> }
@@ -21,6 +23,10 @@ pub spec fn leaves(runs: [Run], ride: Ride, station: StationId) -> Bool {
 
 pub spec fn arrives(runs: [Run], ride: Ride, station: StationId) -> Bool {
   is_ride(runs, ride) and runs[ride.run].visits[ride.alight].station == station
+}
+
+pub spec fn goes(runs: [Run], ride: Ride, from: StationId, to: StationId) -> Bool {
+  leaves(runs, ride, from) and arrives(runs, ride, to)
 }
 
 // Whether a train follows the service's route from end to end, or twice around a circle.
