@@ -29,6 +29,32 @@ pub spec fn goes(runs: [Run], ride: Ride, from: StationId, to: StationId) -> Boo
   leaves(runs, ride, from) and arrives(runs, ride, to)
 }
 
+// Whether the train calls again, during a ride, at the station where it was boarded.
+pub spec fn comes_back(runs: [Run], ride: Ride) -> Bool {
+  visits = runs[ride.run].visits
+  any at in ride.board + 1..=ride.alight { visits[at] == visits[ride.board] }
+}
+
+// Whether a ride is on this service, and stops at this station after it's boarded.
+pub spec fn stops_at(runs: [Run], ride: Ride, service: ServiceId, station: StationId) -> Bool {
+  is_ride(runs, ride)
+    and runs[ride.run].service == service
+    and any at in ride.board + 1..=ride.alight {
+      runs[ride.run].visits[at] == Visit { station, is_stop: true }
+    }
+}
+
+// Whether two rides are on the same service, and the longer begins with all of the shorter.
+pub spec fn includes(runs: [Run], longer: Ride, shorter: Ride) -> Bool {
+  is_ride(runs, longer)
+    and is_ride(runs, shorter)
+    and runs[longer.run].service == runs[shorter.run].service
+    and shorter.alight - shorter.board <= longer.alight - longer.board
+    and every at in 0..=shorter.alight - shorter.board {
+      runs[longer.run].visits[longer.board + at] == runs[shorter.run].visits[shorter.board + at]
+    }
+}
+
 // Whether a train follows the service's route from end to end, or twice around a circle.
 spec fn goes_forward(visits: [Visit], service: Service) -> Bool {
   lap = service.route.size - 1
@@ -95,13 +121,53 @@ fn whole_trip(service: Service) -> List<Visit> {
 // Returns the longest useful ride on each train that leaves `origin`. A ride that would show
 // nothing new about its service, such as a circle's second lap, is left out.
 pub fn departures(runs: [Run], origin: StationId) -> List<Ride> {
-  claim every ride in result { leaves(runs, ride, origin) }
+  claim every ride in result { leaves(runs, ride, origin) and not comes_back(runs, ride) }
+
+  // No train and no stop is left out, and nothing is listed twice.
+  claim every ride: Ride {
+    if leaves(runs, ride, origin) and not comes_back(runs, ride) {
+      any listed in result { includes(runs, listed, ride) }
+    }
+  }
+
+  claim every at, ride in result {
+    every earlier in result[..at] { not includes(runs, earlier, ride) }
+  }
+
+  // So they reach every station that a train from here does, on the same service.
+  claim every ride: Ride {
+    every station: StationId {
+      if goes(runs, ride, origin, station) and station != origin {
+        any listed in result { stops_at(runs, listed, runs[ride.run].service, station) }
+      }
+    }
+  } by {
+    departure_reaches(runs, result, ride, origin, station)
+  }
 
   var rides = List<Ride>()
   for index, run in runs {
     for board, visit in run.visits {
+      invariant every ride: Ride {
+        if leaves(runs, ride, origin)
+            and not comes_back(runs, ride)
+            and (ride.run, ride.board) < (index, board) {
+          any listed in rides { includes(runs, listed, ride) }
+        }
+      }
+
       if not visit.is_stop or visit.station != origin { continue }
       ride = Ride { run: index, board, alight: last_stop(run.visits, board) else continue }
+
+      // Any other ride from this visit is a part of this one.
+      prove every other: Ride {
+        if (other.run, other.board) == (index, board)
+            and is_ride(runs, other)
+            and not comes_back(runs, other) {
+          includes(runs, ride, other)
+        }
+      }
+
       if not rides.any(earlier => covers(runs, earlier, ride)) { rides.push(ride) }
     }
   }
@@ -112,6 +178,15 @@ pub fn departures(runs: [Run], origin: StationId) -> List<Ride> {
 // Finds a train's last stop after `board`, before it ends or calls at the same station again.
 fn last_stop(visits: [Visit], board: Size) -> Size? {
   claim if result is some(at) { board < at < visits.size and visits[at].is_stop }
+  claim if result is some(last) {
+    every at in board + 1..=last { visits[at] != visits[board] }
+  }
+
+  claim every stop in board + 1..visits.size {
+    if visits[stop].is_stop and every at in board + 1..=stop { visits[at] != visits[board] } {
+      result is some(last) and stop <= last
+    }
+  }
 
   var last: Size? = none
   for at in board + 1..visits.size {
@@ -123,6 +198,9 @@ fn last_stop(visits: [Visit], board: Size) -> Size? {
 }
 
 fn covers(runs: [Run], longer: Ride, shorter: Ride) -> Bool {
+  proved require is_ride(runs, longer) and is_ride(runs, shorter)
+  claim result == includes(runs, longer, shorter)
+
   runs[longer.run].service == runs[shorter.run].service
     and longer.visits(runs).first_items(shorter.length() + 1) == shorter.visits(runs)
 }

@@ -1,6 +1,6 @@
 // Merges the onward routes from one station into a tree.
-import ./network { StationId, Visit }
-import ./runs { Ride, Run, departures, leaves }
+import ./network { ServiceId, StationId, Visit }
+import ./runs { Ride, Run, departures, goes, leaves, stops_at }
 
 // A station's position on a strip. A station that's reached in two ways has two places. The first
 // place is the origin, which alone has no previous one.
@@ -30,12 +30,54 @@ spec fn descends(places: [Place], marks: [Mark]) -> Bool {
   }
 }
 
+// Whether a lane has a dot at a station, below the origin.
+pub spec fn has_dot_at(places: [Place], lane: Lane, station: StationId) -> Bool {
+  any at in 1..lane.marks.size {
+    lane.marks[at].has_dot and places.get(lane.marks[at].place)?.station == station
+  }
+}
+
+// Whether a lane is a true picture of a train that leaves the origin.
+pub spec fn is_true_lane(places: [Place], lane: Lane, runs: [Run], origin: StationId) -> Bool {
+  Ride { run, board, alight } = lane.ride
+  leaves(runs, lane.ride, origin)
+    and shows(places, lane.marks, runs[run].visits[board..alight + 1])
+    and descends(places, lane.marks)
+}
+
+proof fn dots_are_stops(
+  places: [Place],
+  lane: Lane,
+  runs: [Run],
+  origin: StationId,
+  station: StationId,
+) {
+  require is_true_lane(places, lane, runs, origin)
+  claim has_dot_at(places, lane, station)
+    == stops_at(runs, lane.ride, runs[lane.ride.run].service, station)
+}
+
 pub fn Strip.new(runs: [Run], origin: StationId) -> Strip {
   claim result.lanes.map(lane => lane.ride) == departures(runs, origin)
-  claim every lane in result.lanes {
-    leaves(runs, lane.ride, origin)
-      and shows(result.places, lane.marks, lane.ride.visits(runs))
-      and descends(result.places, lane.marks)
+  claim every lane in result.lanes { is_true_lane(result.places, lane, runs, origin) }
+
+  // Wherever a train from here stops, a line of its service has a dot.
+  claim every ride: Ride {
+    every station: StationId {
+      if goes(runs, ride, origin, station) and station != origin {
+        any lane in result.lanes {
+          runs[lane.ride.run].service == runs[ride.run].service
+            and has_dot_at(result.places, lane, station)
+        }
+      }
+    }
+  } by {
+    prove every lane in result.lanes {
+      has_dot_at(result.places, lane, station)
+        == stops_at(runs, lane.ride, runs[lane.ride.run].service, station)
+    } by {
+      dots_are_stops(result.places, lane, runs, origin, station)
+    }
   }
 
   var tree = Tree { places: [Place { station: origin, previous: none }], positions: Map() }

@@ -45,3 +45,28 @@ pub proof fn offer_has_ride(
     prove goes(runs, Ride { run, board: lap - on, alight: lap - off }, from, to)
   }
 }
+
+// A traveler on a train that calls at the origin again could as well have got on at its last call.
+proof fn departure_reaches(
+  runs: [Run],
+  listed: [Ride],
+  ride: Ride,
+  origin: StationId,
+  to: StationId,
+) {
+  require goes(runs, ride, origin, to), to != origin
+  require every other: Ride {
+    if leaves(runs, other, origin) and not comes_back(runs, other) {
+      any longer in listed { includes(runs, longer, other) }
+    }
+  }
+
+  claim any longer in listed { stops_at(runs, longer, runs[ride.run].service, to) }
+
+  visits = runs[ride.run].visits
+  board = visits[..ride.alight].find_last_where(visit => visit == visits[ride.board]) else return
+  last = Ride { ..ride, board }
+  prove leaves(runs, last, origin) and not comes_back(runs, last)
+  longer = listed.first_where(longer => includes(runs, longer, last)) else return
+  prove runs[longer.run].visits[longer.board + (ride.alight - board)] == visits[ride.alight]
+}
