@@ -80,7 +80,14 @@ pub fn Strip.new(runs: [Run], origin: StationId) -> Strip {
     }
   }
 
-  var tree = Tree { places: [Place { station: origin, previous: none }], positions: Map() }
+  // Lanes that have come the same way share their places, and there's no place without a lane.
+  claim every at, place in result.places { not result.places[..at].has(place) }
+  claim every at in 1..result.places.size {
+    any lane in result.lanes { lane.marks.any(mark => mark.place == at) }
+  }
+
+  root = Place { station: origin, previous: none }
+  var tree = Tree { places: [root], positions: Map.of_pairs([(root, Size(0))]) }
   var lanes = List<Lane>()
   for ride in departures(runs, origin) {
     lanes.push(Lane { ride, marks: tree.follow(ride.visits(runs)) })
@@ -91,12 +98,14 @@ pub fn Strip.new(runs: [Run], origin: StationId) -> Strip {
 
 type Tree { places: List<Place>, positions: Map<Place, Size> }
   claim every place, at in @positions { at < @places.size and @places[at] == place }
+  claim every at, place in @places { @positions.get(place) == at }
 
 // Follows a train from the origin, and adds the places that no earlier train has reached.
 fn Tree.follow(edit self, visits: [Visit]) -> List<Mark> {
   proved require visits.size > 0 and @places.size > 0 and @places[0].station == visits[0].station
   claim @places.size >= (old @places).size and @places[..(old @places).size] == old @places
   claim shows(@places, result, visits) and descends(@places, result)
+  claim every at in (old @places).size..@places.size { result.any(mark => mark.place == at) }
 
   var marks: List<Mark> = [Mark { place: 0, has_dot: visits[0].is_stop }]
   for at in 1..visits.size {
