@@ -1,6 +1,6 @@
 // Works out where to change for a station that no train from here stops at.
 import ./network { StationId }
-import ./runs { Ride, Run, arrives, goes, leaves }
+import ./runs { Ride, Run, arrives, goes, is_ride, leaves }
 
 pub data Change { first: Ride, second: Ride }
 
@@ -10,6 +10,25 @@ pub type Advice = direct | change(Change) | no_single_change
 // from there to the destination.
 spec fn connects(runs: [Run], first: Ride, second: Ride, from: StationId, to: StationId) -> Bool {
   leaves(runs, first, from) and goes(runs, second, runs[first.run].visits[first.alight].station, to)
+}
+
+spec fn distance(ride: Ride) -> Int { ride.alight - ride.board }
+
+spec fn stops(runs: [Run], ride: Ride) -> Int {
+  runs[ride.run].visits[ride.board + 1..ride.alight + 1].count(visit => visit.is_stop)
+}
+
+// Whether a ride passes fewer stations than another, or as many with no more stops.
+spec fn is_as_short(runs: [Run], ride: Ride, other: Ride) -> Bool {
+  (distance(ride), stops(runs, ride)) <= (distance(other), stops(runs, other))
+}
+
+// The same, for a change against another pair of rides.
+spec fn is_as_good(runs: [Run], change: Change, first: Ride, second: Ride) -> Bool {
+  its_distance = distance(change.first) + distance(change.second)
+  its_stops = stops(runs, change.first) + stops(runs, change.second)
+  (its_distance, its_stops)
+    <= (distance(first) + distance(second), stops(runs, first) + stops(runs, second))
 }
 
 // Advises travelers who start at one station. It keeps the best ride to each direct destination.
@@ -22,12 +41,24 @@ pub type Planner {
   claim every ride: Ride {
     if leaves(@runs, ride, @origin) { @direct.has(@runs[ride.run].visits[ride.alight].station) }
   }
+  claim every station, best in @direct {
+    every ride: Ride {
+      if goes(@runs, ride, @origin, station) { is_as_short(@runs, best, ride) }
+    }
+  }
 
 pub fn Planner.new(runs: [Run], origin: StationId) -> Planner {
   claim result.runs == runs and result.origin == origin
 
   var direct = Map<StationId, Ride>()
-  for ride in rides_from(runs, origin) {
+  rides = rides_from(runs, origin)
+  for at, ride in rides {
+    invariant every station, best in direct { goes(runs, best, origin, station) }
+    invariant every done in rides[..at] {
+      direct.get(runs[done.run].visits[done.alight].station) is some(best)
+        and is_as_short(runs, best, done)
+    }
+
     station = ride.end(runs)
     if direct.get(station) is some(best) and effort(runs, [best]) <= effort(runs, [ride]) {
       continue
@@ -60,6 +91,17 @@ pub fn Planner.advise(self, destination: StationId) -> Advice {
     }
   }
 
+  // No other change passes fewer stations, or as many with fewer stops.
+  claim if result is :change(change) {
+    every first: Ride {
+      every second: Ride {
+        if connects(@runs, first, second, @origin, destination) {
+          is_as_good(@runs, change, first, second)
+        }
+      }
+    }
+  }
+
   if @direct.has(destination) { return :direct }
 
   changes = rides_to(@runs, destination).filter_map(second => {
@@ -67,12 +109,31 @@ pub fn Planner.advise(self, destination: StationId) -> Advice {
   })
 
   best = changes.min_by(change => effort(@runs, [change.first, change.second]))
+  prove if best is some(chosen) {
+    every change in changes { is_as_good(@runs, chosen, change.first, change.second) }
+  }
+
+  // Any change can begin with the shortest ride to its station, and then it's one of these.
+  prove every first: Ride {
+    every second: Ride {
+      if connects(@runs, first, second, @origin, destination) {
+        @direct.get(@runs[second.run].visits[second.board].station) is some(shortest)
+          and is_as_short(@runs, shortest, first)
+          and changes.has(Change { first: shortest, second })
+      }
+    }
+  }
+
   if best is some(change) { :change(change) } else { :no_single_change }
 }
 
 // Ranks journeys by distance, so that nobody doubles back without need, and then by stops, so that
 // they stay on the faster train for as long as they can.
 fn effort(runs: [Run], rides: [Ride]) -> (Int, Int) {
+  proved require every ride in rides { is_ride(runs, ride) }
+  claim result.0 == rides.sum(ride => distance(ride))
+  claim result.1 == rides.sum(ride => stops(runs, ride))
+
   (rides.sum(ride => ride.length()), rides.sum(ride => ride.stop_count(runs)))
 }
 

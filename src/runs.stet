@@ -10,7 +10,7 @@ pub data Run { service: ServiceId, visits: List<Visit> }
 pub data Ride { run: Size, board: Size, alight: Size }
 
 // Whether a ride starts and ends where the train stops, and goes the way that the train does.
-spec fn is_ride(runs: [Run], ride: Ride) -> Bool {
+pub spec fn is_ride(runs: [Run], ride: Ride) -> Bool {
   ride.run < runs.size
     and ride.board < ride.alight < runs[ride.run].visits.size
     and runs[ride.run].visits[ride.board].is_stop
