@@ -2,8 +2,9 @@
 import markup
 import ./changes { Planner }
 import ./layout { Extent, Point }
-import ./network { Names, Network, StationId }
-import ./style { Badge, NameStyle, ink, soft_ink }
+import ./network { Names, Network, StationId, carries, has_direct_train }
+import ./runs { are_runs_of, rides_are_journeys }
+import ./style { Badge, NameStyle, ink, is_true_badge, soft_ink }
 import ./svg { Font }
 
 const names_depth = 20
@@ -33,7 +34,50 @@ pub data Note { transfer: Transfer?, words: Names }
 
 pub data Label { names: Names, note: Note? }
 
+// Whether the first badge's service goes to the change, and the second's goes on from there.
+spec fn works(transfer: Transfer, railway: Network, from: StationId, to: StationId) -> Bool {
+  is_true_badge(transfer.first, railway)
+    and is_true_badge(transfer.second, railway)
+    and carries(railway.services[transfer.first.service], from, transfer.station)
+    and carries(railway.services[transfer.second.service], transfer.station, to)
+}
+
+// Whether there's a note just when no train goes direct, and it has a working change if any exists.
+pub spec fn is_good_advice(note: Note?, railway: Network, from: StationId, to: StationId) -> Bool {
+  if from == to or has_direct_train(railway, from, to) { return note is none }
+
+  match note {
+    none => false
+    some(Note { transfer: some(transfer), .. }) => works(transfer, railway, from, to)
+    some(Note { transfer: none, .. }) => every change: StationId {
+      not (has_direct_train(railway, from, change) and has_direct_train(railway, change, to))
+    }
+  }
+}
+
 pub fn Label.new(railway: Network, planner: Planner, station: StationId) -> Label {
+  proved require are_runs_of(planner.runs, railway)
+  claim result.names == railway.stations[station].names
+  claim is_good_advice(result.note, railway, planner.origin, station)
+
+  // The words name the station where the two badges meet.
+  claim if result.note is some(note) {
+    note.words == match note.transfer {
+      some(transfer) => railway.phrases.change_at(railway.stations[transfer.station].names)
+      none => railway.phrases.say(:no_direct)
+    }
+  }
+
+  // The change is the planner's, so it's the best one.
+  claim if result.note is some(Note { transfer: some(transfer), .. }) {
+    planner.advise(station) is :change(change)
+      and transfer.first.service == planner.runs[change.first.run].service
+      and transfer.second.service == planner.runs[change.second.run].service
+      and transfer.station == planner.runs[change.first.run].visits[change.first.alight].station
+  }
+
+  proof rides_are_journeys(railway, planner.runs)
+
   // A train that turns back may run through the origin, and nobody needs advice to get there.
   note = if station == planner.origin { none } else { note_for(railway, planner, station) }
   Label { names: railway.stations[station].names, note }

@@ -38,6 +38,10 @@ pub spec fn carries(service: Service, from: StationId, to: StationId) -> Bool {
   }
 }
 
+pub spec fn has_direct_train(railway: Network, from: StationId, to: StationId) -> Bool {
+  any service in railway.services { carries(service, from, to) }
+}
+
 fn is_color(text: Str) -> Bool {
   text.size == 7 and text[0] == '#' and text.bytes[1..].all(byte => byte.to_digit(16) is not none)
 }

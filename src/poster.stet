@@ -5,7 +5,7 @@ import ./key { Key }
 import ./label { Label }
 import ./layout { Layout, Point, Turn }
 import ./network { Names, Network, StationId }
-import ./runs { Run }
+import ./runs { Run, are_runs_of }
 import ./strip { Strip }
 import ./style { Badge, NameStyle, ink, rule_color, white, yellow }
 import ./svg { Area, Font }
@@ -47,6 +47,8 @@ type Poster {
 }
 
 pub fn draw(railway: Network, runs: [Run], origin: StationId) -> Text {
+  proved require are_runs_of(runs, railway)
+
   strip = Strip(runs, origin)
   planner = Planner(runs, origin)
   labels = strip.places.map(place => Label(railway, planner, place.station))

@@ -1,7 +1,7 @@
 // The trips that trains make, and the parts of them that lie ahead of a traveler.
 part proofs/runs
 
-import ./network { Network, Service, ServiceId, StationId, Visit, carries }
+import ./network { Network, Service, ServiceId, StationId, Visit, carries, has_direct_train }
 
 // A service's trip in one direction.
 pub data Run { service: ServiceId, visits: List<Visit> }

@@ -53,7 +53,18 @@ pub data Badge { service: ServiceId, code: Text, color: Text }
 const badge_font = Font { size: 12, is_bold: true }
 const badge_height = 20
 
+// Whether a badge has its own service's code, and the color that the file or the palette gives it.
+pub spec fn is_true_badge(badge: Badge, railway: Network) -> Bool {
+  service = railway.services.get(Int(badge.service)) else return false
+  badge.code == service.code and match service.color {
+    some(color) => badge.color == color
+    none => badge.color == palette[Int(badge.service) % 10]
+  }
+}
+
 pub fn Badge.new(railway: Network, id: ServiceId) -> Badge {
+  claim result.service == id and is_true_badge(result, railway)
+
   service = railway.services[id]
   Badge {
     service: id,

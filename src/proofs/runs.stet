@@ -46,6 +46,35 @@ pub proof fn offer_has_ride(
   }
 }
 
+// Both of those, for every journey and every ride.
+pub proof fn rides_are_journeys(railway: Network, runs: [Run]) {
+  require are_runs_of(runs, railway), runs.size <= 1 << 48
+  claim every from: StationId {
+    every to: StationId {
+      if has_direct_train(railway, from, to) {
+        any ride: Ride { goes(runs, ride, from, to) }
+      }
+    }
+  } by {
+    if railway.services.find_where(service => carries(service, from, to)) is some(id) {
+      offer_has_ride(railway, runs, id, from, to)
+    }
+  }
+
+  claim every ride: Ride {
+    every from: StationId {
+      every to: StationId {
+        if goes(runs, ride, from, to) {
+          Int(runs[ride.run].service) < railway.services.size
+            and carries(railway.services[runs[ride.run].service], from, to)
+        }
+      }
+    }
+  } by {
+    ride_is_offered(railway, runs, ride, from, to)
+  }
+}
+
 // A traveler on a train that calls at the origin again could as well have got on at its last call.
 proof fn departure_reaches(
   runs: [Run],
