@@ -2,12 +2,12 @@
 import markup
 import ./changes { Planner }
 import ./key { Key }
-import ./label { Label }
+import ./label { Label, is_good_advice }
 import ./layout { Layout, Point, Turn }
-import ./network { Names, Network, StationId }
-import ./runs { Run, are_runs_of }
-import ./strip { Strip }
-import ./style { Badge, NameStyle, ink, rule_color, white, yellow }
+import ./network { Names, Network, StationId, carries }
+import ./runs { Run, are_runs_of, offer_has_ride }
+import ./strip { Strip, dot_is_offered, has_dot_at, is_true_lane }
+import ./style { Badge, NameStyle, ink, is_true_badge, rule_color, white, yellow }
 import ./svg { Area, Font }
 
 const margin = 48
@@ -49,6 +49,57 @@ type Poster {
 pub fn draw(railway: Network, runs: [Run], origin: StationId) -> Text {
   proved require are_runs_of(runs, railway)
 
+  Poster(railway, runs, origin).document()
+}
+
+// Whether a lane with this service's badge has a dot at a station.
+spec fn shows_stop(poster: Poster, service: Int, station: StationId) -> Bool {
+  any at, lane in poster.strip.lanes {
+    poster.badges.get(at) is some(badge)
+      and Int(badge.service) == service
+      and has_dot_at(poster.strip.places, lane, station)
+  }
+}
+
+// Works out all that a poster says. What's left for `document` is to draw it.
+fn Poster.new(railway: Network, runs: [Run], origin: StationId) -> Poster {
+  proved require are_runs_of(runs, railway)
+  claim result.origin == railway.stations[origin].names
+
+  // Each lane is a train from here, and has the badge of that train's service.
+  claim result.badges.size == result.strip.lanes.size
+  claim every at, lane in result.strip.lanes {
+    is_true_lane(result.strip.places, lane, runs, origin)
+      and result.badges[at].service == runs[lane.ride.run].service
+      and is_true_badge(result.badges[at], railway)
+  }
+
+  // A service has a dot at a station just if it takes a traveler there.
+  claim every id, service in railway.services {
+    every station: StationId {
+      if station != origin {
+        shows_stop(result, id, station) == carries(service, origin, station)
+      }
+    }
+  } by {
+    if carries(service, origin, station) { offer_has_ride(railway, runs, id, origin, station) }
+    prove every lane in result.strip.lanes {
+      if has_dot_at(result.strip.places, lane, station) {
+        carries(railway.services[runs[lane.ride.run].service], origin, station)
+      }
+    } by {
+      dot_is_offered(railway, runs, result.strip.places, lane, origin, station)
+    }
+  }
+
+  // Each place has its own station's names and advice.
+  claim result.labels.size == result.strip.places.size
+  claim every at, place in result.strip.places {
+    result.labels[at].names == railway.stations[place.station].names
+      and is_good_advice(result.labels[at].note, railway, origin, place.station)
+      and result.labels[at] == Label(railway, Planner(runs, origin), place.station)
+  }
+
   strip = Strip(runs, origin)
   planner = Planner(runs, origin)
   labels = strip.places.map(place => Label(railway, planner, place.station))
@@ -66,7 +117,7 @@ pub fn draw(railway: Network, runs: [Run], origin: StationId) -> Text {
     strip,
     labels,
     badges,
-  }.document()
+  }
 }
 
 fn Poster.document(self) -> Text {

@@ -1,6 +1,8 @@
 // Merges the onward routes from one station into a tree.
-import ./network { ServiceId, StationId, Visit }
-import ./runs { Ride, Run, departures, goes, leaves, stops_at }
+part proofs/strip
+
+import ./network { Network, StationId, Visit, carries }
+import ./runs { Ride, Run, are_runs_of, departures, goes, leaves, ride_is_offered, stops_at }
 
 // A station's position on a strip. A station that's reached in two ways has two places. The first
 // place is the origin, which alone has no previous one.
@@ -43,18 +45,6 @@ pub spec fn is_true_lane(places: [Place], lane: Lane, runs: [Run], origin: Stati
   leaves(runs, lane.ride, origin)
     and shows(places, lane.marks, runs[run].visits[board..alight + 1])
     and descends(places, lane.marks)
-}
-
-proof fn dots_are_stops(
-  places: [Place],
-  lane: Lane,
-  runs: [Run],
-  origin: StationId,
-  station: StationId,
-) {
-  require is_true_lane(places, lane, runs, origin)
-  claim has_dot_at(places, lane, station)
-    == stops_at(runs, lane.ride, runs[lane.ride.run].service, station)
 }
 
 pub fn Strip.new(runs: [Run], origin: StationId) -> Strip {
