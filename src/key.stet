@@ -2,7 +2,7 @@
 import markup
 import ./layout { Point }
 import ./network { Names, Network, ServiceId }
-import ./style { Badge, NameStyle, soft_ink }
+import ./style { Badge, NameStyle, is_true_badge, soft_ink }
 import ./svg { Font }
 
 const row_height = 44
@@ -23,7 +23,21 @@ data Entry { symbol: Symbol, words: Names }
 // The entries are set in a grid, where each group starts a new row.
 pub type Key { groups: List<List<Entry>>, symbol_width: Int, pub readonly column_width: Int }
 
+// Whether the key has a service's badge, with that service's names beside it.
+pub spec fn explains(key: Key, railway: Network, id: ServiceId) -> Bool {
+  service = railway.services.get(Int(id)) else return false
+  named = key.groups.first() else return false
+  any entry in named {
+    entry.symbol is :service(badge)
+      and badge.service == id
+      and is_true_badge(badge, railway)
+      and entry.words == service.names
+  }
+}
+
 pub fn Key.new(railway: Network, services: [ServiceId], has_changes: Bool) -> Key {
+  claim every id: ServiceId { explains(result, railway, id) == services.has(id) }
+
   named = services.map(id => Entry {
     symbol: :service(Badge(railway, id)),
     words: railway.services[id].names,

@@ -1,8 +1,8 @@
 // Draws one station's poster.
 import markup
 import ./changes { Planner }
-import ./key { Key }
-import ./label { Label, is_good_advice }
+import ./key { Key, explains }
+import ./label { Label, Note, is_good_advice }
 import ./layout { Layout, Point, Turn }
 import ./network { Names, Network, StationId, carries }
 import ./runs { Run, are_runs_of, offer_has_ride }
@@ -100,6 +100,21 @@ fn Poster.new(railway: Network, runs: [Run], origin: StationId) -> Poster {
       and result.labels[at] == Label(railway, Planner(runs, origin), place.station)
   }
 
+  // A traveler who is told to change can find the change: it's a dot on the first train's line.
+  claim every label in result.labels {
+    if label.note is some(Note { transfer: some(transfer), .. }) {
+      shows_stop(result, Int(transfer.first.service), transfer.station)
+    }
+  }
+
+  // The key explains every badge.
+  claim every badge in result.badges { explains(result.key, railway, badge.service) }
+  claim every label in result.labels {
+    if label.note is some(Note { transfer: some(transfer), .. }) {
+      explains(result.key, railway, transfer.second.service)
+    }
+  }
+
   strip = Strip(runs, origin)
   planner = Planner(runs, origin)
   labels = strip.places.map(place => Label(railway, planner, place.station))
@@ -107,6 +122,13 @@ fn Poster.new(railway: Network, runs: [Run], origin: StationId) -> Poster {
   badges = strip.lanes.map(lane => Badge(railway, lane.ride.service(runs)))
   shown = badges + transfers.map(transfer => transfer.second)
   services = Set.of(shown.map(badge => badge.service)).keys().sorted()
+  prove every label in labels {
+    if label.note is some(Note { transfer: some(transfer), .. }) { transfers.has(transfer) }
+  }
+
+  prove every badge in shown { services.has(badge.service) }
+  prove every transfer in transfers { services.has(transfer.second.service) }
+
   pitch = (badges.map(badge => badge.width()).max() else 0) + lane_gap
   Poster {
     origin: railway.stations[origin].names,
