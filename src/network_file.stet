@@ -140,6 +140,14 @@ fn Reader.visit(self, word: Str) -> Visit {
 }
 
 fn Reader.finish_service(self, draft: ServiceDraft) -> Service {
+  // A service stops just where its lines say, and runs along the tracks in between.
+  claim if succeeds {
+    result.route.filter(visit => visit.is_stop) == draft.listed.filter(visit => visit.is_stop)
+      and @tracks.is_along(result.route)
+      and result.is_one_way == draft.is_one_way
+      and result.is_circular == draft.is_circular
+  }
+
   check_stops(draft.listed, draft.is_circular)
   route = @tracks.route(draft.listed) catch e {
     span = "from {@stations[Int(e.from)].code} to {@stations[Int(e.to)].code}"
