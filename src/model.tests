@@ -20,6 +20,14 @@ pub const second_names: List<Text> = [
 
 pub const service_codes: List<Text> = ["X", "S1", "RE70", "L", "M", "N"]
 
+// The first colors of the palette, and the ones that the services have if the file gives any.
+const palette: List<Text> = ["#d7263d", "#1668b8", "#1a8a4a", "#ee8a00", "#7b3fa0", "#00929f"]
+const own_colors: List<Text> = ["#000000", "#ffd400", "#A0D8F0", "#003366", "#e000e0", "#808080"]
+
+pub fn color_of(plans: [Plan], service: Int) -> Text {
+  if plans[service].has_color { own_colors[service] } else { palette[service] }
+}
+
 // Most moves go to the next station, so that services often share a trunk before they part.
 pub table Move | distance: Int {
   next         | 1
@@ -30,7 +38,7 @@ pub table Move | distance: Int {
 
 pub data Step { move: Move, is_stop: Bool }
 
-pub data Plan { start: Start, steps: Steps, is_one_way: Bool, is_circular: Bool }
+pub data Plan { start: Start, steps: Steps, is_one_way: Bool, is_circular: Bool, has_color: Bool }
 
 type Start = Int where 0 <= it < station_count
 type Steps = List<Step> where 1 <= it.size <= 8
@@ -50,6 +58,7 @@ pub fn busy_plans(seed: u64) -> List<Plan> {
       steps,
       is_one_way: rng.below(3) == 0,
       is_circular: rng.below(5) == 0,
+      has_color: rng.below(3) == 0,
     })
   }
 
@@ -85,6 +94,7 @@ pub fn network_text(plans: [Plan]) -> Text {
     text.add("service {service_codes[at]} Trên | Train\nstops {stops.join(" ")}\n")
     if plan.is_one_way { text.add("one-way\n") }
     if plan.is_circular { text.add("circular\n") }
+    if plan.has_color { text.add("color {own_colors[at]}\n") }
   }
 
   text

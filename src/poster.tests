@@ -1,6 +1,6 @@
 import ./model { Call, Plan, Plans }
 import ./network_file
-import ./reading { Element, Sign }
+import ./reading { Element, Plate, Sign }
 import ./runs { all_runs }
 import ./samples
 
@@ -27,6 +27,13 @@ test "the key names the services that leave or are changed to, once each, and no
   expect not poster_of("H", lines).contains("Train stops")
 }
 
+test "the palette has ten colors, and then repeats" {
+  services = List.filled_by(12, at => "service S{at} a | b; stops A B").join("; ")
+  drawing = reading.elements(poster_of("A", "track A B; {services}"))
+  colors = reading.lines(drawing, reading.signs(drawing)).map(line => line.color)
+  expect Set.of(colors[..10]).size == 10 and colors[10..] == colors[..2]
+}
+
 fn drawing_of(plans: [Plan], origin: Int) -> List<Element> {
   railway = network_file.parse(model.network_text(plans))
   reading.elements(draw(railway, all_runs(railway), StationId(origin)))
@@ -39,21 +46,26 @@ fn station_of(sign: Sign) -> Int {
   station
 }
 
-fn service_of(code: Text) -> Int {
-  model.service_codes.find(code) else panic("{code} isn't a service")
+// Which service a plate is for. It has to have that service's color.
+fn service_of(plans: [Plan], plate: Plate) -> Int {
+  service = model.service_codes.find(plate.code) else panic("{plate.code} isn't a service")
+  expect plate.color == model.color_of(plans, service)
+  service
 }
 
 fn check_lines(plans: [Plan], origin: Int, drawing: [Element], signs: [Sign]) {
   var drawn = List<(Int, List<Call>)>(), dot_count = 0
   var ways = Set<List<Int>>()
   for line in reading.lines(drawing, signs) {
-    expect line.codes.size == 2 and line.codes[0] == line.codes[1]
-    service = service_of(line.codes[0])
+    expect line.plates.size == 2 and line.plates[0] == line.plates[1]
+    service = service_of(plans, line.plates[0])
     trip: List<Call> = line.passed.map(((sign, has_dot)) => (station_of(sign), has_dot))
     expect plans[service].trips_from(origin).has(trip)
     expect not drawn.has((service, trip))
     drawn.push((service, trip))
-    dot_count += 1 + trip.count(call => call.1)
+    expect line.color == model.color_of(plans, service)
+    expect line.dot_colors == List.filled(1 + trip.count(call => call.1), line.color)
+    dot_count += line.dot_colors.size
     for end in 1..=trip.size { ways.add(trip[..end].map(call => call.0)) }
   }
 
@@ -71,7 +83,7 @@ fn check_lines(plans: [Plan], origin: Int, drawing: [Element], signs: [Sign]) {
 fn check_note(plans: [Plan], origin: Int, sign: Sign) {
   destination = station_of(sign)
   if destination == origin or plans.any(plan => plan.carries(origin, destination)) {
-    expect sign.note.is_empty() and sign.codes.is_empty()
+    expect sign.note.is_empty() and sign.plates.is_empty()
     return
   }
 
@@ -80,15 +92,15 @@ fn check_note(plans: [Plan], origin: Int, sign: Sign) {
   })
 
   if changes.is_empty() {
-    expect sign.note == ["No direct train"] and sign.codes.is_empty()
+    expect sign.note == ["No direct train"] and sign.plates.is_empty()
     return
   }
 
-  expect sign.codes.size == 2
+  expect sign.plates.size == 2
   expect changes.any(at => {
     sign.note == ["Change at {model.first_names[at]}", model.second_names[at]]
-      and plans[service_of(sign.codes[0])].carries(origin, at)
-      and plans[service_of(sign.codes[1])].carries(at, destination)
+      and plans[service_of(plans, sign.plates[0])].carries(origin, at)
+      and plans[service_of(plans, sign.plates[1])].carries(at, destination)
   })
 }
 

@@ -79,20 +79,38 @@ pub fn Element.pieces(self, is_squared: Bool) -> List<Bounds> {
   pieces
 }
 
-// A station as it's shown: where its rule is, its two names, and its note's codes and words.
-pub data Sign { rule: Bounds, names: List<Text>, codes: List<Text>, note: List<Text> }
+// A service's code, and the color of the plate that it's written on.
+pub data Plate { code: Text, color: Text }
+
+fn plates_in(drawing: [Element], area: Bounds) -> List<Plate> {
+  texts_in(drawing, "code", area).map(code => {
+    plate = drawing.last_where(badge => badge.is_a("badge") and badge.bounds().holds(code.anchor()))
+      else panic("{code.words()} has no plate")
+
+    Plate { code: code.words(), color: plate.get("fill") }
+  })
+}
+
+// A station as it's shown: where its rule is, its two names, and its note's plates and words.
+pub data Sign { rule: Bounds, names: List<Text>, plates: List<Plate>, note: List<Text> }
 
 pub fn signs(drawing: [Element]) -> List<Sign> {
   drawing.filter(element => element.is_a("rule")).map(element => {
     rule = element.bounds()
-    names = texts_in(drawing, "station", around(rule.right, rule.top, rule.right, rule.top, 20))
+    names = words_in(drawing, "station", around(rule.right, rule.top, rule.right, rule.top, 20))
     area = note_area(drawing, rule)
-    Sign {
-      rule,
-      names,
-      codes: texts_in(drawing, "code", area),
-      note: texts_in(drawing, "note", area),
-    }
+    check_arrow(drawing, area)
+    Sign { rule, names, plates: plates_in(drawing, area), note: words_in(drawing, "note", area) }
+  })
+}
+
+// A note's badges have an arrow between them, whose shaft runs to the right.
+fn check_arrow(drawing: [Element], area: Bounds) {
+  [first, second] = texts_in(drawing, "code", area) else return
+  gap = Bounds { ..area, left: first.int("x"), right: second.int("x") }
+  expect drawing.filter(element => element.is_a("arrow")).any(arrow => {
+    ["M", x, y, "h", length, ..] = arrow.get("d").words().list() else return false
+    number(length) > 0 and gap.holds(around(number(x), number(y), number(x), number(y), 0))
   })
 }
 
@@ -114,28 +132,43 @@ fn note_area(drawing: [Element], rule: Bounds) -> Bounds {
   }
 }
 
-fn texts_in(drawing: [Element], class: Str, area: Bounds) -> List<Text> {
+// The point that a text is set from.
+fn Element.anchor(self) -> Bounds { around(@int("x"), @int("y"), @int("x"), @int("y"), 0) }
+
+// The texts in an area as they're read, downward and then to the right, whatever the file's order.
+fn texts_in(drawing: [Element], class: Str, area: Bounds) -> List<Element> {
   drawing
-    .filter(
-      text => text.is_a(class)
-        and area.holds(around(text.int("x"), text.int("y"), text.int("x"), text.int("y"), 0))
-    )
-    .map(text => text.words())
+    .filter(text => text.is_a(class) and area.holds(text.anchor()))
+    .sorted_by(text => (text.int("y"), text.int("x")))
 }
 
-// A lane's codes from top to bottom, and the signs that it passes, with whether each has a dot.
-pub data Line { codes: List<Text>, passed: List<(Sign, Bool)> }
+fn words_in(drawing: [Element], class: Str, area: Bounds) -> List<Text> {
+  texts_in(drawing, class, area).map(text => text.words())
+}
+
+// A lane's plates from top to bottom, and the signs that it passes, with whether each has a dot.
+pub data Line {
+  color: Text,
+  plates: List<Plate>,
+  dot_colors: List<Text>,
+  passed: List<(Sign, Bool)>,
+}
 
 pub fn lines(drawing: [Element], all_signs: [Sign]) -> List<Line> {
-  dots = drawing.filter(element => element.is_a("dot")).map(dot => dot.bounds())
+  dots =
+    drawing.filter(element => element.is_a("dot")).map(dot => (dot.bounds(), dot.get("stroke")))
   drawing.filter(element => element.is_a("lane")).map(lane => {
-    var line = Line { codes: [], passed: [] }
+    var line = Line { color: lane.get("stroke"), plates: [], dot_colors: [], passed: [] }
     for piece in lane.pieces(is_squared: false) {
-      line.codes.append(texts_in(drawing, "code", piece))
+      line.plates.append(plates_in(drawing, piece))
+      for (dot, color) in dots {
+        if dot.touches(piece) { line.dot_colors.push(color) }
+      }
+
       for sign in all_signs.sorted_by(each_sign => each_sign.rule.top) {
         if not sign.rule.touches(piece) { continue }
         crossing = Bounds { ..sign.rule, left: piece.left, right: piece.right }
-        line.passed.push((sign, dots.any(dot => dot.holds(crossing))))
+        line.passed.push((sign, dots.any(((dot, _)) => dot.holds(crossing))))
       }
     }
 
