@@ -20,6 +20,10 @@ pub const second_names: List<Text> = [
 
 pub const service_codes: List<Text> = ["X", "S1", "RE70", "L", "M", "N"]
 
+pub fn service_names(service: Int) -> List<Text> {
+  ["Trên {"Cyflym ".repeat(service % 3)}{service}", "Train {service}"]
+}
+
 // The first colors of the palette, and the ones that the services have if the file gives any.
 const palette: List<Text> = ["#d7263d", "#1668b8", "#1a8a4a", "#ee8a00", "#7b3fa0", "#00929f"]
 const own_colors: List<Text> = ["#000000", "#ffd400", "#A0D8F0", "#003366", "#e000e0", "#808080"]
@@ -91,7 +95,8 @@ pub fn network_text(plans: [Plan]) -> Text {
     stops =
       plan.calls().map(((station, is_stop)) => if is_stop { "{station}" } else { "({station})" })
     text.add("track {plan.calls().map(call => "{call.0}").join(" ")}\n")
-    text.add("service {service_codes[at]} Trên | Train\nstops {stops.join(" ")}\n")
+    text.add("service {service_codes[at]} {service_names(at).join(" | ")}\n")
+    text.add("stops {stops.join(" ")}\n")
     if plan.is_one_way { text.add("one-way\n") }
     if plan.is_circular { text.add("circular\n") }
     if plan.has_color { text.add("color {own_colors[at]}\n") }

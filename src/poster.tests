@@ -1,6 +1,6 @@
 import ./model { Call, Plan, Plans }
 import ./network_file
-import ./reading { Element, Plate, Sign }
+import ./reading { Element, Plate, Sign, Symbol }
 import ./runs { all_runs }
 import ./samples
 
@@ -116,6 +116,29 @@ fn check_halos(drawing: [Element], signs: [Sign]) {
   expect change_dots.all(dot => halos.any(halo => halo.holds(dot)))
 }
 
+// The key has each service that's on the strip beside its own names, and then the symbols in use.
+fn check_key(plans: [Plan], drawing: [Element], signs: [Sign]) {
+  on_lines = reading.lines(drawing, signs).flat_map(line => line.plates)
+  in_notes = signs.flat_map(sign => sign.plates)
+  var expected = List<(Symbol, List<Text>)>()
+  for service, code in model.service_codes {
+    if (on_lines + in_notes).any(plate => plate.code == code) {
+      plate = Plate { code, color: model.color_of(plans, service) }
+      expected.push((:service(plate), model.service_names(service)))
+    }
+  }
+
+  if not on_lines.is_empty() {
+    expected.push((:dot, ["Train stops"]))
+    expected.push((:bare_line, ["Train doesn't stop"]))
+  }
+
+  if not in_notes.is_empty() { expected.push((:highlighted_dot, ["Change here"])) }
+
+  expect reading.key_entries(drawing) == expected
+  expect drawing.count(element => element.is_a("key")) == expected.sum(entry => entry.1.size)
+}
+
 fn check_nothing_is_covered(drawing: [Element]) {
   page = (drawing.first_where(element => element.is_a("paper")) else panic("no paper")).bounds()
   lanes = drawing.filter(element => element.is_a("lane"))
@@ -147,6 +170,7 @@ fn check_every_poster(plans: [Plan]) {
     check_lines(plans, origin, drawing, signs)
     for sign in signs { check_note(plans, origin, sign) }
     check_halos(drawing, signs)
+    check_key(plans, drawing, signs)
     check_nothing_is_covered(drawing)
   }
 }

@@ -175,3 +175,37 @@ pub fn lines(drawing: [Element], all_signs: [Sign]) -> List<Line> {
     line
   })
 }
+
+pub type Symbol = service(Plate) | bare_line | dot | highlighted_dot
+
+// The symbols on the key's panel, in reading order, each with the words that are next to its right.
+pub fn key_entries(drawing: [Element]) -> List<(Symbol, List<Text>)> {
+  panel = (drawing.first_where(element => element.is_a("panel")) else panic("no key")).bounds()
+  badges = drawing.filter(element => element.is_a("badge")).map(badge => badge.bounds())
+  samples = drawing.filter(element => element.is_a("sample") and element.get("d") != "")
+  spots = badges + samples.flat_map(sample => sample.pieces(is_squared: false))
+  spots
+    .filter(spot => panel.holds(spot))
+    .sorted_by(spot => (spot.top + spot.bottom, spot.left))
+    .map(spot => {
+      row = Bounds {
+        left: spot.right,
+        top: spot.top - 8,
+        right: panel.right,
+        bottom: spot.bottom + 8,
+      }
+
+      nearest = texts_in(drawing, "key", row).map(text => text.int("x")).min() else row.left
+      (symbol_at(drawing, spot), words_in(drawing, "key", Bounds { ..row, right: nearest }))
+    })
+}
+
+fn symbol_at(drawing: [Element], spot: Bounds) -> Symbol {
+  if plates_in(drawing, spot) is [plate] { return :service(plate) }
+
+  has_dot =
+    drawing.any(dot => dot.is_a("sample") and dot.get("r") != "" and dot.bounds().touches(spot))
+  has_halo = drawing.any(halo => halo.is_a("halo") and halo.bounds().touches(spot))
+  expect has_dot or not has_halo
+  if has_halo { :highlighted_dot } else if has_dot { :dot } else { :bare_line }
+}
