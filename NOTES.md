@@ -26,7 +26,8 @@
 - Only journeys with one change are suggested. A skipped station that needs more, or can't be
   reached, says "No direct train".
 - The best change is the one that travels past the fewest stations, then the one with the fewest
-  stops, and then the first found in the file's order. It may be beyond the destination.
+  stops, and then the first found in the file's order, going by the second train before the first.
+  It may be beyond the destination.
 - The trunk is the way that the most trains take, and then the longest. Each direction out of the
   station hangs from the header separately.
 - Routes that part don't join again, so a station that's reached in two ways is on both branches.

@@ -131,3 +131,34 @@ pub fn Plan.trips_from(self, origin: Int) -> List<List<Call>> {
 pub fn Plan.carries(self, from: Int, to: Int) -> Bool {
   @trips_from(from).any(trip => trip.has((to, true)))
 }
+
+// The fewest stations, and then the fewest stops, in which a service gets from one to another.
+fn Plan.effort(self, from: Int, to: Int) -> (Int, Int)? {
+  @trips_from(from)
+    .filter_map(trip => {
+      length = 1 + try trip.find((to, true))
+      (length, Int(trip[..length].count(call => call.1)))
+    })
+    .min()
+}
+
+// Two services, the station between them, and the stations and stops of the whole journey.
+pub data Change { first: Int, station: Int, second: Int, effort: (Int, Int) }
+
+// Tries every change, and keeps those that tie for the best. They're in the file's order, by their
+// second services.
+pub fn best_changes(plans: [Plan], from: Int, to: Int) -> List<Change> {
+  var changes = List<Change>()
+  for second, onward in plans {
+    for station in 0..station_count {
+      after = onward.effort(station, to) else continue
+      for first, plan in plans {
+        before = plan.effort(from, station) else continue
+        effort = (before.0 + after.0, before.1 + after.1)
+        changes.push(Change { first, station, second, effort })
+      }
+    }
+  }
+
+  changes.filter(change => changes.all(other => change.effort <= other.effort))
+}

@@ -87,21 +87,20 @@ fn check_note(plans: [Plan], origin: Int, sign: Sign) {
     return
   }
 
-  changes = List.filled_by(model.station_count, at => at).filter(at => {
-    plans.any(plan => plan.carries(origin, at)) and plans.any(plan => plan.carries(at, destination))
-  })
-
+  changes = model.best_changes(plans, origin, destination)
   if changes.is_empty() {
     expect sign.note == ["No direct train"] and sign.plates.is_empty()
     return
   }
 
-  expect sign.plates.size == 2
-  expect changes.any(at => {
-    sign.note == ["Change at {model.first_names[at]}", model.second_names[at]]
-      and plans[service_of(plans, sign.plates[0])].carries(origin, at)
-      and plans[service_of(plans, sign.plates[1])].carries(at, destination)
-  })
+  // A tie goes to the earliest second service, and then to the earliest first one to that station.
+  named = changes.first_where(change => {
+    change.second == changes[0].second
+      and sign.note
+        == ["Change at {model.first_names[change.station]}", model.second_names[change.station]]
+  }) else panic("{sign.note} isn't the best of {changes}")
+
+  expect sign.plates.map(plate => service_of(plans, plate)) == [named.first, named.second]
 }
 
 // Every dot at a suggested change is highlighted, and nothing else on the strip is.
