@@ -69,6 +69,25 @@ pub fn busy_plans(seed: u64) -> List<Plan> {
   plans
 }
 
+// On a busy railway nearly all stations are joined, so few can go unlisted. These trains run around
+// a ring that has one short cut, and stop seldom.
+pub fn ring_plans(seed: u64) -> List<Plan> {
+  var rng = random.new(seed), plans = busy_plans(seed)
+  junction = rng.below(station_count)
+  for edit plan in plans {
+    var station: Int = plan.start, steps = List<Step>()
+    for step in plan.steps {
+      move = if step.move == :jump and station != junction { Move.next } else { step.move }
+      station = (station + move.distance).floor_mod(station_count)
+      steps.push(Step { move, is_stop: rng.below(3) == 0 })
+    }
+
+    plan.steps = steps
+  }
+
+  plans
+}
+
 // A station, and whether the train stops there.
 pub type Call = (Int, Bool)
 
@@ -84,7 +103,69 @@ fn Plan.calls(self) -> List<Call> {
   calls
 }
 
-// Each service gets a track of its own, so its route is just what's listed for it.
+fn are_joined(plans: [Plan], a: Int, b: Int) -> Bool {
+  plans.any(plan => {
+    stations = plan.calls().map(call => call.0)
+    List
+      .filled_by(stations.size - 1, at => (stations[at], stations[at + 1]))
+      .any(track => track == (a, b) or track == (b, a))
+  })
+}
+
+// Whether no other way along the tracks joins the two ends past as few stations.
+fn is_only_shortest(plans: [Plan], way: [Int]) -> Bool {
+  var walks: List<List<Int>> = [[way[0]]], arrivals = 0
+  for _ in 0..way.size {
+    arrivals += walks.count(walk => walk.last() == way.last())
+    if arrivals > 0 { return arrivals == 1 and walks.has(copy way) }
+
+    for walk in replace(edit walks, []) {
+      for next in 0..station_count {
+        if are_joined(plans, walk[walk.size - 1], next) { walks.push(walk + [next]) }
+      }
+    }
+  }
+
+  panic("{way} isn't along the tracks")
+}
+
+// What the file lists for a service. A station that it passes is left for the program to find
+// wherever the tracks settle the way.
+fn Plan.listed(self, plans: [Plan]) -> List<Call> {
+  calls = @calls()
+  var listed = List<Call>(), latest = 0
+  for at, call in calls {
+    if call.1 or not is_only_shortest(plans, calls[latest..at + 2].map(each_call => each_call.0)) {
+      listed.push(call)
+      latest = at
+    }
+  }
+
+  listed
+}
+
+test "a passed station is listed only if the train doesn't take the one shortest way" {
+  through = Step { move: :next, is_stop: false }
+  express = Plan {
+    start: 0,
+    steps: [through, through, through],
+    is_one_way: false,
+    is_circular: false,
+    has_color: false,
+  }
+
+  short_cut = Plan { ..express, steps: [Step { move: :jump, is_stop: true }] }
+  expect express.listed([express]) == [(0, true), (3, true)]
+  expect express.listed([express, short_cut]) == [(0, true), (1, false), (3, true)]
+}
+
+test "most ring railways leave out several stations" {
+  expect List.filled_by(40, seed => ring_plans(u64(seed))).count(plans => {
+    plans.sum(plan => plan.calls().size - plan.listed(plans).size) >= 3
+  }) > 20
+}
+
+// The tracks are wherever some service runs.
 pub fn network_text(plans: [Plan]) -> Text {
   var text = ""
   for at in 0..station_count {
@@ -92,8 +173,8 @@ pub fn network_text(plans: [Plan]) -> Text {
   }
 
   for at, plan in plans {
-    stops =
-      plan.calls().map(((station, is_stop)) => if is_stop { "{station}" } else { "({station})" })
+    stops = plan.listed(plans)
+      .map(((station, is_stop)) => if is_stop { "{station}" } else { "({station})" })
     text.add("track {plan.calls().map(call => "{call.0}").join(" ")}\n")
     text.add("service {service_codes[at]} {service_names(at).join(" | ")}\n")
     text.add("stops {stops.join(" ")}\n")

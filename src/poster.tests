@@ -34,11 +34,6 @@ test "the palette has ten colors, and then repeats" {
   expect Set.of(colors[..10]).size == 10 and colors[10..] == colors[..2]
 }
 
-fn drawing_of(plans: [Plan], origin: Int) -> List<Element> {
-  railway = network_file.parse(model.network_text(plans))
-  reading.elements(draw(railway, all_runs(railway), StationId(origin)))
-}
-
 // Which station a sign is for. It has to have both names, whole.
 fn station_of(sign: Sign) -> Int {
   station = model.first_names.find(sign.names[0]) else panic("{sign.names} isn't a station")
@@ -160,8 +155,10 @@ fn check_nothing_is_covered(drawing: [Element]) {
 }
 
 fn check_every_poster(plans: [Plan]) {
+  railway = network_file.parse(model.network_text(plans))
+  runs = all_runs(railway)
   for origin in 0..model.station_count {
-    drawing = drawing_of(plans, origin)
+    drawing = reading.elements(draw(railway, runs, StationId(origin)))
     signs = reading.signs(drawing)
     expect drawing.filter(element => element.is_a("origin")).map(text => text.words())
       == [model.first_names[origin], model.second_names[origin]]
@@ -182,4 +179,9 @@ test "what a traveler reads from a poster agrees with the model" (plans: Plans) 
 test "so does what they read on a busy railway" {
   set_time_limit(120s)
   for seed in 0..100 { check_every_poster(model.busy_plans(u64(seed))) }
+}
+
+test "and on a railway whose file lists little but the stops" {
+  set_time_limit(120s)
+  for seed in 0..40 { check_every_poster(model.ring_plans(u64(seed))) }
 }
