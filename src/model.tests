@@ -12,7 +12,7 @@ pub const second_names: List<Text> = [
   "A station with a long second name",
   "Kyōto",
   "PG",
-  "Blue House",
+  "Blue House & <Co>",
   "Shchukino",
   "iii",
   "Pen",
@@ -30,6 +30,41 @@ const own_colors: List<Text> = ["#000000", "#ffd400", "#A0D8F0", "#003366", "#e0
 
 pub fn color_of(plans: [Plan], service: Int) -> Text {
   if plans[service].has_color { own_colors[service] } else { palette[service] }
+}
+
+// The poster's own words. Some translations are much longer than the English, in either language.
+pub table Phrase | english: Str                | translation: Str {
+  title          | "Trains from here"          | "Trenau sy'n gadael yr orsaf hon heddiw | Trains"
+  no_trains      | "No trains leave from here" | "Dim | No trains at all leave this station"
+  stops          | "Train stops"               | "Yn galw | Stops & waits"
+  passes         | "Train doesn't stop"        | "Nid yw'r trên yn galw yn yr orsaf hon | Passes"
+  change_here    | "Change here"               | "乗り換え | <Change> for another train here"
+  change_at      | `Change at {station}`       | `{station}で乗換 | {station}: leave at {station}`
+  no_direct      | "No direct train"           | "Dim trên | There's no direct train from here"
+}
+
+// The phrases that the file gives.
+pub data Wording { given: List<Phrase> }
+
+pub fn Wording.say(self, phrase: Phrase) -> List<Text> {
+  if @given.has(phrase) {
+    return phrase.translation.split('|').map(words => "{words.trim()}")
+  }
+
+  [phrase.english]
+}
+
+pub fn Wording.change_at(self, station: Int) -> List<Text> {
+  first = first_names[station]
+  second = second_names[station]
+  if not @given.has(:change_at) { return ["Change at {first}", second] }
+
+  ["{first}で乗換", "{second}: leave at {second}"]
+}
+
+// Each bit of the seed is for one phrase.
+pub fn wording_of(seed: Int) -> Wording {
+  Wording { given: Phrase.all.filter(phrase => ((seed >> Int(phrase)) & 1) == 1) }
 }
 
 // Most moves go to the next station, so that services often share a trunk before they part.
@@ -166,8 +201,12 @@ test "most ring railways leave out several stations" {
 }
 
 // The tracks are wherever some service runs.
-pub fn network_text(plans: [Plan]) -> Text {
+pub fn network_text(plans: [Plan], wording: Wording) -> Text {
   var text = ""
+  for phrase in Set.of(wording.given) {
+    text.add("phrase {phrase.name.replace("_", "-")} {phrase.translation}\n")
+  }
+
   for at in 0..station_count {
     text.add("station {at} {first_names[at]} | {second_names[at]}\n")
   }

@@ -1,4 +1,4 @@
-import ./model { Call, Plan, Plans }
+import ./model { Call, Plan, Plans, Wording }
 import ./network_file
 import ./reading { Element, Plate, Sign, Symbol }
 import ./runs { all_runs }
@@ -75,7 +75,7 @@ fn check_lines(plans: [Plan], origin: Int, drawing: [Element], signs: [Sign]) {
   }
 }
 
-fn check_note(plans: [Plan], origin: Int, sign: Sign) {
+fn check_note(plans: [Plan], wording: Wording, origin: Int, sign: Sign) {
   destination = station_of(sign)
   if destination == origin or plans.any(plan => plan.carries(origin, destination)) {
     expect sign.note.is_empty() and sign.plates.is_empty()
@@ -84,24 +84,22 @@ fn check_note(plans: [Plan], origin: Int, sign: Sign) {
 
   changes = model.best_changes(plans, origin, destination)
   if changes.is_empty() {
-    expect sign.note == ["No direct train"] and sign.plates.is_empty()
+    expect sign.note == wording.say(:no_direct) and sign.plates.is_empty()
     return
   }
 
   // A tie goes to the earliest second service, and then to the earliest first one to that station.
   named = changes.first_where(change => {
-    change.second == changes[0].second
-      and sign.note
-        == ["Change at {model.first_names[change.station]}", model.second_names[change.station]]
+    change.second == changes[0].second and sign.note == wording.change_at(change.station)
   }) else panic("{sign.note} isn't the best of {changes}")
 
   expect sign.plates.map(plate => service_of(plans, plate)) == [named.first, named.second]
 }
 
 // Every dot at a suggested change is highlighted, and nothing else on the strip is.
-fn check_halos(drawing: [Element], signs: [Sign]) {
+fn check_halos(wording: Wording, drawing: [Element], signs: [Sign]) {
   changes =
-    signs.filter(sign => signs.any(other => other.note.first() == "Change at {sign.names[0]}"))
+    signs.filter(sign => signs.any(other => other.note == wording.change_at(station_of(sign))))
   strip = drawing[..drawing.find_where(element => element.is_a("panel")) else panic("no key")]
   halos = strip.filter(element => element.is_a("halo")).map(halo => halo.bounds())
   dots = strip.filter(element => element.is_a("dot")).map(dot => dot.bounds())
@@ -111,7 +109,7 @@ fn check_halos(drawing: [Element], signs: [Sign]) {
 }
 
 // The key has each service that's on the strip beside its own names, and then the symbols in use.
-fn check_key(plans: [Plan], drawing: [Element], signs: [Sign]) {
+fn check_key(plans: [Plan], wording: Wording, drawing: [Element], signs: [Sign]) {
   on_lines = reading.lines(drawing, signs).flat_map(line => line.plates)
   in_notes = signs.flat_map(sign => sign.plates)
   var expected = List<(Symbol, List<Text>)>()
@@ -123,18 +121,18 @@ fn check_key(plans: [Plan], drawing: [Element], signs: [Sign]) {
   }
 
   if not on_lines.is_empty() {
-    expected.push((:dot, ["Train stops"]))
-    expected.push((:bare_line, ["Train doesn't stop"]))
+    expected.push((:dot, wording.say(:stops)))
+    expected.push((:bare_line, wording.say(:passes)))
   }
 
-  if not in_notes.is_empty() { expected.push((:highlighted_dot, ["Change here"])) }
+  if not in_notes.is_empty() { expected.push((:highlighted_dot, wording.say(:change_here))) }
 
   expect reading.key_entries(drawing) == expected
   expect drawing.count(element => element.is_a("key")) == expected.sum(entry => entry.1.size)
 }
 
 fn check_nothing_is_covered(drawing: [Element]) {
-  page = (drawing.first_where(element => element.is_a("paper")) else panic("no paper")).bounds()
+  page = reading.area_of(drawing, "paper")
   lanes = drawing.filter(element => element.is_a("lane"))
   texts =
     drawing.filter(element => element.get("text-anchor") == "start").map(text => text.bounds())
@@ -154,34 +152,46 @@ fn check_nothing_is_covered(drawing: [Element]) {
   }
 }
 
-fn check_every_poster(plans: [Plan]) {
-  railway = network_file.parse(model.network_text(plans))
+fn check_header(plans: [Plan], wording: Wording, origin: Int, drawing: [Element]) {
+  header = reading.area_of(drawing, "header")
+  expect reading.words_in(drawing, "origin", header)
+    == [model.first_names[origin], model.second_names[origin]]
+
+  has_trains = plans.any(plan => not plan.trips_from(origin).is_empty())
+  expect reading.words_in(drawing, "title", header)
+    == wording.say(if has_trains { :title } else { :no_trains })
+}
+
+fn check_every_poster(plans: [Plan], wording: Wording) {
+  railway = network_file.parse(model.network_text(plans, wording))
   runs = all_runs(railway)
   for origin in 0..model.station_count {
     drawing = reading.elements(draw(railway, runs, StationId(origin)))
     signs = reading.signs(drawing)
-    expect drawing.filter(element => element.is_a("origin")).map(text => text.words())
-      == [model.first_names[origin], model.second_names[origin]]
-
+    check_header(plans, wording, origin, drawing)
     check_lines(plans, origin, drawing, signs)
-    for sign in signs { check_note(plans, origin, sign) }
-    check_halos(drawing, signs)
-    check_key(plans, drawing, signs)
+    for sign in signs { check_note(plans, wording, origin, sign) }
+    check_halos(wording, drawing, signs)
+    check_key(plans, wording, drawing, signs)
     check_nothing_is_covered(drawing)
   }
 }
 
-test "what a traveler reads from a poster agrees with the model" (plans: Plans) {
+test "what a traveler reads from a poster agrees with the model" (plans: Plans, wording: Wording) {
   set_time_limit(120s)
-  check_every_poster(plans)
+  check_every_poster(plans, wording)
 }
 
 test "so does what they read on a busy railway" {
   set_time_limit(120s)
-  for seed in 0..100 { check_every_poster(model.busy_plans(u64(seed))) }
+  for seed in 0..100 {
+    check_every_poster(model.busy_plans(u64(seed)), model.wording_of(seed))
+  }
 }
 
 test "and on a railway whose file lists little but the stops" {
   set_time_limit(120s)
-  for seed in 0..40 { check_every_poster(model.ring_plans(u64(seed))) }
+  for seed in 0..40 {
+    check_every_poster(model.ring_plans(u64(seed)), model.wording_of(127 - seed))
+  }
 }

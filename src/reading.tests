@@ -18,7 +18,8 @@ pub fn Element.int(self, attribute: Str) -> Int { number(@get(attribute)) }
 pub fn Element.is_a(self, class: Str) -> Bool { @get("class") == class }
 
 pub fn Element.words(self) -> Text {
-  (@source.cut('>').1 else "").cut('<').0.replace("&#39;", "'")
+  escaped = (@source.cut('>').1 else "").cut('<').0
+  escaped.replace("&#39;", "'").replace("&lt;", "<").replace("&gt;", ">").replace("&amp;", "&")
 }
 
 pub data Bounds { left: Int, top: Int, right: Int, bottom: Int }
@@ -132,6 +133,10 @@ fn note_area(drawing: [Element], rule: Bounds) -> Bounds {
   }
 }
 
+pub fn area_of(drawing: [Element], class: Str) -> Bounds {
+  (drawing.first_where(element => element.is_a(class)) else panic("there's no {class}")).bounds()
+}
+
 // The point that a text is set from.
 fn Element.anchor(self) -> Bounds { around(@int("x"), @int("y"), @int("x"), @int("y"), 0) }
 
@@ -142,7 +147,7 @@ fn texts_in(drawing: [Element], class: Str, area: Bounds) -> List<Element> {
     .sorted_by(text => (text.int("y"), text.int("x")))
 }
 
-fn words_in(drawing: [Element], class: Str, area: Bounds) -> List<Text> {
+pub fn words_in(drawing: [Element], class: Str, area: Bounds) -> List<Text> {
   texts_in(drawing, class, area).map(text => text.words())
 }
 
@@ -180,7 +185,7 @@ pub type Symbol = service(Plate) | bare_line | dot | highlighted_dot
 
 // The symbols on the key's panel, in reading order, each with the words that are next to its right.
 pub fn key_entries(drawing: [Element]) -> List<(Symbol, List<Text>)> {
-  panel = (drawing.first_where(element => element.is_a("panel")) else panic("no key")).bounds()
+  panel = area_of(drawing, "panel")
   badges = drawing.filter(element => element.is_a("badge")).map(badge => badge.bounds())
   samples = drawing.filter(element => element.is_a("sample") and element.get("d") != "")
   spots = badges + samples.flat_map(sample => sample.pieces(is_squared: false))
