@@ -152,6 +152,26 @@ fn check_nothing_is_covered(drawing: [Element]) {
   }
 }
 
+// An SVG is painted in order, so what's in the right place could still be hidden.
+fn check_all_is_visible(drawing: [Element]) {
+  paints = drawing.map(element => element.paint())
+  for at, element in drawing {
+    is_text = element.get("font-size") != ""
+    is_dot = element.get("r") != ""
+    if not is_text and not is_dot { continue }
+
+    bounds = element.bounds()
+    expect not paints[at + 1..].any(paint => paint.any(piece => piece.touches(bounds)))
+    if is_text {
+      ground = paints[..at].find_last_where(paint => paint.any(piece => piece.touches(bounds)))
+        else panic("{element.words()} is off the paper")
+
+      expect drawing[ground].bounds().holds(bounds)
+      expect (element.brightness() - drawing[ground].brightness()).abs() >= 100
+    }
+  }
+}
+
 fn check_header(plans: [Plan], wording: Wording, origin: Int, drawing: [Element]) {
   header = reading.area_of(drawing, "header")
   expect reading.words_in(drawing, "origin", header)
@@ -174,6 +194,7 @@ fn check_every_poster(plans: [Plan], wording: Wording) {
     check_halos(wording, drawing, signs)
     check_key(plans, wording, drawing, signs)
     check_nothing_is_covered(drawing)
+    check_all_is_visible(drawing)
   }
 }
 

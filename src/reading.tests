@@ -32,7 +32,7 @@ pub fn Bounds.holds(self, inner: Bounds) -> Bool {
   @left <= inner.left and inner.right <= @right and @top <= inner.top and inner.bottom <= @bottom
 }
 
-// The bounds of a rectangle, a dot or a text that starts at its x.
+// The bounds of a rectangle, a dot or a text.
 pub fn Element.bounds(self) -> Bounds {
   if @source.starts_with("<circle") {
     return around(@int("cx"), @int("cy"), @int("cx"), @int("cy"), 9)
@@ -45,7 +45,26 @@ pub fn Element.bounds(self) -> Bounds {
   }
 
   size = @int("font-size")
-  around(x, y - size * 8 / 10, x + text_width.room_for(@words(), size), y + size * 2 / 10, 0)
+  width = text_width.room_for(@words(), size)
+  left = if @get("text-anchor") == "middle" { x - width / 2 } else { x }
+  around(left, y - size * 8 / 10, left + width, y + size * 2 / 10, 0)
+}
+
+// Where an element puts paint. The file's title and the arrows have none that's counted.
+pub fn Element.paint(self) -> List<Bounds> {
+  if @get("class") is "" | "arrow" { return [] }
+
+  if @get("d") == "" { [@bounds()] } else { @pieces(is_squared: false) }
+}
+
+// How bright an element's fill is, from 0 to 255.
+pub fn Element.brightness(self) -> Int {
+  [red, green, blue] = @get("fill")[1..].bytes
+      .chunks(2)
+      .map(hex => hex.parse_digits(16) else panic("not hex"))
+    else panic("{@source} has no color")
+
+  (299 * Int(red) + 587 * Int(green) + 114 * Int(blue)) / 1000
 }
 
 fn around(left: Int, top: Int, right: Int, bottom: Int, border: Int) -> Bounds {
