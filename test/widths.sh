@@ -1,0 +1,63 @@
+#!/bin/sh
+# Has a real browser measure every character of the usual font and of a wide one, against the room
+# that's left for it. Each becomes a service's code, whose badge is as wide as that room and 4 more.
+# It runs in an empty folder.
+set -eu
+
+if ! command -v chromium > /dev/null || [ -z "$(fc-list 'DejaVu Sans')" ]; then
+  echo "chromium or DejaVu Sans isn't installed" > "$SKIP_FILE"
+  exit 0
+fi
+
+printf 'station A a | a\nstation B b | b\ntrack A B\n' > railway
+{ fc-list -f '%{charset}\n' 'DejaVu Sans'; fc-list -f '%{charset}\n' 'Liberation Sans'; } |
+  LC_ALL=C awk '
+    function hex(digits,  n, at) {
+      for (at = 1; at <= length(digits); at++) n = n * 16 + index("123456789abcdef", substr(digits, at, 1))
+      return n + 0
+    }
+    function utf8(n,  tail, lead) {
+      if (n < 128) return sprintf("%c", n)
+      for (lead = 64; n >= lead; lead /= 2) { tail = sprintf("%c", 128 + n % 64) tail; n = int(n / 64) }
+      return sprintf("%c", 256 - 2 * lead + n) tail
+    }
+    { for (i = 1; i <= NF; i++) { last = split($i, ends, "-"); for (n = hex(ends[1]); n <= hex(ends[last]); n++) chars[n] } }
+    END {
+      for (key in chars) {
+        n = key + 0
+        # A code has no space, control character or line separator.
+        if (n <= 32 || (n >= 127 && n < 160) || n == 8232 || n == 8233) continue
+        four = utf8(n) utf8(n) utf8(n) utf8(n)
+        print "service " four four " a | b\nstops A B"
+      }
+    }' >> railway
+
+{
+  echo '<!doctype html><meta charset="utf-8"><div hidden>'
+  "$PROGRAM" railway --station A | grep -E 'class="(badge|code)"' | sed -e '1i<svg>' -e '$a</svg>'
+  cat <<'END'
+</div><script>
+const pen = document.createElement("canvas").getContext("2d"), rooms = new Map(), faults = new Set();
+for (const code of document.querySelectorAll(".code")) {
+  rooms.set(code.textContent, code.previousElementSibling.getAttribute("width") - 4);
+}
+
+// Small text is rounded to whole pixels, so this measures it at ten times the badge's size.
+for (const family of ["DejaVu Sans", "Liberation Sans"]) {
+  for (const weight of ["normal", "bold"]) {
+    pen.font = `${weight} 120px "${family}"`;
+    for (const [code, room] of rooms) {
+      if (pen.measureText(code).width / 10 > room) faults.add(code.codePointAt(0).toString(16));
+    }
+  }
+}
+
+document.body.textContent = `${rooms.size} characters, too wide: [${[...faults].sort().join(" ")}]`;
+</script>
+END
+} > page.html
+
+timeout 120 chromium --headless --no-sandbox --disable-gpu --user-data-dir="$PWD/profile" \
+  --dump-dom "file://$PWD/page.html" > measured 2> log || { cat log; exit 1; }
+grep -qF "$(grep -ac '^service' railway) characters, too wide: []" measured ||
+  { tail -c 2000 measured; exit 1; }
