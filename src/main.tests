@@ -49,6 +49,21 @@ test "one station's poster is saved alone" with scenarios {
   })
 }
 
+test "old posters are replaced, and other files are left alone" with scenarios {
+  with_tool(() => {
+    expect run_command("line -o posters") == CommandResult {}
+    for code in ["A", "B", "Closed"] { write_file("posters/{code}.svg", "old") }
+
+    expect run_command("line -o posters -s A") == CommandResult {}
+    expect read_file("posters/A.svg") == run_command("line -s A").stdout
+    expect read_file("posters/B.svg") == "old"
+
+    expect run_command("line -o posters") == CommandResult {}
+    expect read_file("posters/B.svg") == run_command("line -s B").stdout
+    expect read_file("posters/Closed.svg") == "old"
+  })
+}
+
 test "the network file is never replaced" with scenarios {
   with_tool(() => {
     write_file("B.svg", line)

@@ -33,6 +33,15 @@ expect_exit 0 "$PROGRAM" line --out new/posters
 diff out /dev/null
 expect_text new/posters/B.svg '<title>Bryn / Hill</title>'
 
+# The network file is safe under another name too.
+mkdir kept
+cp line kept/B.svg
+ln -s kept/B.svg link
+expect_exit 2 "$PROGRAM" link --out kept
+expect_exit 2 "$PROGRAM" kept/B.svg --out new/../kept
+expect_exit 3 "$PROGRAM" kept/B.svg --out unmade/../kept
+cmp line kept/B.svg
+
 expect_exit 2 "$PROGRAM" missing --station A
 expect_text err 'no such file or folder'
 
