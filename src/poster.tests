@@ -133,6 +133,8 @@ fn check_key(plans: [Plan], wording: Wording, drawing: [Element], signs: [Sign])
 
 fn check_nothing_is_covered(drawing: [Element]) {
   page = reading.area_of(drawing, "paper")
+  expect reading.view(drawing) == page
+
   lanes = drawing.filter(element => element.is_a("lane"))
   texts =
     drawing.filter(element => element.get("text-anchor") == "start").map(text => text.bounds())

@@ -35,7 +35,8 @@ pub fn Bounds.holds(self, inner: Bounds) -> Bool {
 // The bounds of a rectangle, a dot or a text.
 pub fn Element.bounds(self) -> Bounds {
   if @source.starts_with("<circle") {
-    return around(@int("cx"), @int("cy"), @int("cx"), @int("cy"), 9)
+    radius = @int("r") + @int("stroke-width") / 2
+    return around(@int("cx"), @int("cy"), @int("cx"), @int("cy"), radius)
   }
 
   x = @int("x")
@@ -74,6 +75,7 @@ fn around(left: Int, top: Int, right: Int, bottom: Int, border: Int) -> Bounds {
 // The bounds of each piece of a lane, in order. With `is_squared`, its corners are right angles.
 pub fn Element.pieces(self, is_squared: Bool) -> List<Bounds> {
   words = @get("d").words().list()
+  border = @int("stroke-width") / 2
   var pieces = List<Bounds>(), x = number(words[1]), y = number(words[2])
   for at, word in words {
     (to_x, to_y) = match word {
@@ -86,10 +88,10 @@ pub fn Element.pieces(self, is_squared: Bool) -> List<Bounds> {
     expect x <= to_x and y <= to_y  // A lane never goes back on itself.
     if word == "A" and is_squared {
       (corner_x, corner_y) = if words[at + 5] == "0" { (x, to_y) } else { (to_x, y) }
-      pieces.push(around(x, y, corner_x, corner_y, 4))
-      pieces.push(around(corner_x, corner_y, to_x, to_y, 4))
+      pieces.push(around(x, y, corner_x, corner_y, border))
+      pieces.push(around(corner_x, corner_y, to_x, to_y, border))
     } else {
-      pieces.push(around(x, y, to_x, to_y, 4))
+      pieces.push(around(x, y, to_x, to_y, border))
     }
 
     x = to_x
@@ -124,13 +126,15 @@ pub fn signs(drawing: [Element]) -> List<Sign> {
   })
 }
 
-// A note's badges have an arrow between them, whose shaft runs to the right.
+// A note's badges have an arrow between them, whose head is at its right end.
 fn check_arrow(drawing: [Element], area: Bounds) {
   [first, second] = texts_in(drawing, "code", area) else return
   gap = Bounds { ..area, left: first.int("x"), right: second.int("x") }
   expect drawing.filter(element => element.is_a("arrow")).any(arrow => {
-    ["M", x, y, "h", length, ..] = arrow.get("d").words().list() else return false
-    number(length) > 0 and gap.holds(around(number(x), number(y), number(x), number(y), 0))
+    ["M", x, y, "h", shaft, "m", _, _, "l", barb, ..] =
+      arrow.get("d").words().list() else return false
+    tail = around(number(x), number(y), number(x), number(y), 0)
+    gap.holds(tail) and number(shaft) > 0 and number(barb) > 0
   })
 }
 
@@ -150,6 +154,13 @@ fn note_area(drawing: [Element], rule: Bounds) -> Bounds {
     ..start,
     right: words.map(text => text.int("x")).min() else panic("a note has no words"),
   }
+}
+
+// The part of the plane that a viewer shows.
+pub fn view(drawing: [Element]) -> Bounds {
+  [x, y, width, height] =
+    drawing[0].get("viewBox").words().map(word => number(word)) else panic("no view")
+  around(x, y, x + width, y + height, 0)
 }
 
 pub fn area_of(drawing: [Element], class: Str) -> Bounds {
