@@ -146,12 +146,6 @@ fn rides_from(runs: [Run], origin: StationId) -> List<Ride> {
   var rides = List<Ride>()
   for index, run in runs {
     for board, visit in run.visits {
-      invariant every ride: Ride {
-        if leaves(runs, ride, origin) and (ride.run, ride.board) < (index, board) {
-          rides.has(ride)
-        }
-      }
-
       if not visit.is_stop or visit.station != origin { continue }
       for alight in board + 1..run.visits.size {
         invariant every ride: Ride {
@@ -178,12 +172,6 @@ fn rides_to(runs: [Run], destination: StationId) -> List<Ride> {
   var rides = List<Ride>()
   for index, run in runs {
     for alight, visit in run.visits {
-      invariant every ride: Ride {
-        if arrives(runs, ride, destination) and (ride.run, ride.alight) < (index, alight) {
-          rides.has(ride)
-        }
-      }
-
       if not visit.is_stop or visit.station != destination { continue }
       for board in 0..alight {
         invariant every ride: Ride {

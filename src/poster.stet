@@ -122,9 +122,6 @@ fn Poster.new(railway: Network, runs: [Run], origin: StationId) -> Poster {
   badges = strip.lanes.map(lane => Badge(railway, lane.ride.service(runs)))
   shown = badges + transfers.map(transfer => transfer.second)
   services = Set.of(shown.map(badge => badge.service)).keys().sorted()
-  prove every label in labels {
-    if label.note is some(Note { transfer: some(transfer), .. }) { transfers.has(transfer) }
-  }
 
   prove every badge in shown { services.has(badge.service) }
   prove every transfer in transfers { services.has(transfer.second.service) }

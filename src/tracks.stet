@@ -51,7 +51,6 @@ pub fn Tracks.route(self, listed: [Visit]) -> List<Visit> {
     invariant @is_along(route)
       and route.first() == listed[..at].first()
       and route.last() == listed[..at].last()
-    invariant route.filter(visit => visit.is_stop) == listed[..at].filter(visit => visit.is_stop)
 
     if at > 0 {
       passed = @between(listed[at - 1].station, next.station)

@@ -71,6 +71,7 @@ pub proof fn rides_are_journeys(railway: Network, runs: [Run]) {
       }
     }
   } by {
+    // This half is the first lemma, for each ride.
     ride_is_offered(railway, runs, ride, from, to)
   }
 }

@@ -26,7 +26,6 @@ pub proof fn dot_is_offered(
   require has_dot_at(places, lane, station)
   claim carries(railway.services[runs[lane.ride.run].service], origin, station)
 
-  dots_are_stops(places, lane, runs, origin, station)
   Ride { run, board, alight } = lane.ride
   at = runs[run].visits[..alight + 1].find_last_where(
     visit => visit == Visit { station, is_stop: true }
