@@ -64,6 +64,7 @@ spec fn shows_stop(poster: Poster, service: Int, station: StationId) -> Bool {
 // Works out all that a poster says. What's left for `document` is to draw it.
 fn Poster.new(railway: Network, runs: [Run], origin: StationId) -> Poster {
   proved require are_runs_of(runs, railway)
+  claim result.strip == Strip(runs, origin)
   claim result.origin == railway.stations[origin].names
 
   // Each lane is a train from here, and has the badge of that train's service.

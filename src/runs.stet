@@ -123,6 +123,14 @@ fn whole_trip(service: Service) -> List<Visit> {
 pub fn departures(runs: [Run], origin: StationId) -> List<Ride> {
   claim every ride in result { leaves(runs, ride, origin) and not comes_back(runs, ride) }
 
+  // Each ride goes as far as it can without coming back.
+  claim every ride in result {
+    every alight: Size {
+      longer = Ride { ..ride, alight }
+      if alight > ride.alight and is_ride(runs, longer) { comes_back(runs, longer) }
+    }
+  }
+
   // No train and no stop is left out, and nothing is listed twice.
   claim every ride: Ride {
     if leaves(runs, ride, origin) and not comes_back(runs, ride) {
