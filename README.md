@@ -44,26 +44,45 @@ It's UTF-8 text. Indentation and blank lines don't matter, and a line that begin
 ## What's proved, and what's tested
 
 Proved, for every railway:
-- Filling in a service's way along the tracks adds no stop, loses none and keeps their order.
-- Each line of a strip starts where its train stops at this station, and goes down the tree through
-  that train's next stations in order. It's marked for a dot just where the train stops.
-- The advice for a station is "direct" just when a train from here stops there, so no change is
-  suggested then.
-- A suggested change is at a station where both trains stop, with the first coming from here and the
-  second going on to the destination. If such a change exists and there's no direct train, one is
-  suggested.
+- **Routes.** Filling in a service's way adds no stop, loses none and keeps their order, and a track
+  joins each station on it to the next.
+- **Trains.** They follow their service's route in order, and twice around a circle. Every service
+  runs forward, and backward too unless it's one-way.
+- **Lines.** Each starts where its train stops at this station, and goes down the tree through that
+  train's next stations in order, as far as its last stop before it ends or calls here again. It has
+  a dot just where the train stops, and its own service's code and color.
+- **Nothing is left out.** A service has a dot at another station just if it takes a traveler there
+  from here. Lines that have come the same way are merged, and every station shown is on a line.
+- **Labels.** Each has both names of its own station. It has a note just when no train goes there
+  directly, unless it's this station.
+- **Changes.** The first badge's service goes from here to the station that the note names, and has
+  a dot there. The second's goes from there to the destination. No other single change passes fewer
+  stations, or as many with fewer stops. "No direct train" is only said when no single change works.
+- **The key** pairs the badge of each service on a line or in a note with that service's names.
 
-Those proofs start from the services as they were read, and end before anything is drawn. The rest is
-only tested:
-- Reading the file, choosing the way along the tracks, and turning a service into trips in each
-  direction and around a circle.
-- That every train that leaves has a line, which reaches its last stop, and that lines which have
-  come the same way are merged.
-- Which change is the best one.
-- The picture. The tests read generated posters back from their SVG, and compare the dots, the order,
-  the names and the changes with a plain model. They also check that nothing covers a name and that
-  no lines cross.
+Those proofs start from the tracks and each service's list of stops, once they've been read. They end
+at the `Poster` value, which holds what the poster says, before any of it is placed or drawn. They
+cover the calls that return, so they don't rule out a crash.
+
+Checked at run time: a color is #rrggbb, a route has at least two stations, and a circular one ends
+where it begins.
+
+Only tested:
+- Reading the file.
+- That the way between two stops is the shortest, and is refused only for a tie or a missing track.
+- Which of two equally good changes is chosen.
+- The wording of the title, the notes and the key's symbols, and putting a station's names into the
+  `change-at` phrase.
+- The picture. The tests read generated posters back from their SVG, by what's drawn where, and
+  compare the dots, the order, the colors, the names, the best changes, the highlights and the key
+  with a plain model. Those railways have seven stations and up to six services, with stations left
+  for the program to find, and colors and phrases of their own. The tests also check that no text or
+  dot is covered, that each text stands out from what's behind it, and that no lines cross. Which way
+  is the trunk has only a few examples.
 - That names fit. They're never cut or wrapped, but the room for them is a generous estimate, since
-  the viewer picks the font. A test measures it in Chromium, with Liberation Sans and DejaVu Sans.
+  the viewer picks the font. Tests in Chromium measure some awkward posters, and each character of
+  Liberation Sans and DejaVu Sans that a service's code may hold. Other fonts, such as those for
+  Chinese or the Indian scripts, aren't measured.
+- What `--out` saves, and that it never replaces the network file.
 
 A railway of 2,500 stations and 300 services takes about two seconds.
