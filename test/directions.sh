@@ -1,0 +1,64 @@
+#!/bin/sh
+# Has a real browser say in which order it sets the characters of a poster's texts. Each has to come
+# out as it does in a web page that marks it with <bdi>. It runs in an empty folder.
+set -eu
+
+if ! command -v chromium > /dev/null; then
+  echo "chromium isn't installed" > "$SKIP_FILE"
+  exit 0
+fi
+
+cat > names <<'END'
+محطة T2 الشمالية
+חיפה - ת.א.
+END
+
+{
+  echo 'station A Aber | Mouth'
+  awk '{ print "station S" NR " " $0 " | " $0 "\ntrack A S" NR "\nservice X" NR " a | b\nstops A S" NR }' names
+} > railway
+
+{
+  echo '<!doctype html><meta charset="utf-8">'
+  "$PROGRAM" railway --station A
+  sed 's|.*|<p><bdi>&</bdi></p>|' names
+  cat <<'END'
+<script>
+const unseen = /[\s\p{Cf}]/gu, plain = element => element.textContent.replace(unseen, "");
+
+// Numbers the characters that leave ink, and lists those numbers from left to right.
+function order(element, box) {
+  const walker = document.createTreeWalker(element, NodeFilter.SHOW_TEXT), spots = [];
+  while (walker.nextNode()) {
+    [...walker.currentNode.data].forEach((char, at) => {
+      if (char.match(unseen)) return;
+      const { x, width } = box(walker.currentNode, at);
+      spots.push({ number: spots.length, middle: x + width / 2 });
+    });
+  }
+
+  return spots.sort((a, b) => a.middle - b.middle).map(spot => spot.number).join();
+}
+
+function pageBox(node, at) {
+  const range = new Range();
+  range.setStart(node, at);
+  range.setEnd(node, at + 1);
+  return range.getBoundingClientRect();
+}
+
+const expected = new Map([...document.querySelectorAll("p")].map(p => [plain(p), order(p, pageBox)]));
+const texts = [...document.querySelectorAll("text")].filter(text => expected.has(plain(text)));
+const faults = texts.filter(text =>
+  order(text, (_, at) => text.getExtentOfChar(at)) != expected.get(plain(text)));
+
+const missing = expected.size - new Set(texts.map(plain)).size;
+document.body.textContent =
+  `${missing} missing, ${faults.length} out of order: ${faults.slice(0, 5).map(text => text.textContent).join("; ")}`;
+</script>
+END
+} > page.html
+
+timeout 120 chromium --headless --no-sandbox --disable-gpu --user-data-dir="$PWD/profile" \
+  --dump-dom "file://$PWD/page.html" > measured 2> log || { cat log; exit 1; }
+grep -qF '>0 missing, 0 out of order' measured || { tail -c 2000 measured; exit 1; }
