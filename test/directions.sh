@@ -8,20 +8,42 @@ if ! command -v chromium > /dev/null; then
   exit 0
 fi
 
-cat > names <<'END'
-محطة T2 الشمالية
-חיפה - ת.א.
+# The names are all the ways to put three of these words together.
+words='תל محطة T2 Ab 3 - (א) !'
+for a in $words; do for b in $words; do for c in $words; do echo "$a $b $c"; done; done; done > names
+
+# Each name is a service's, and a station's where travelers change for the one that X skips before it.
+{
+  echo 'station A חיפה - ת.א. | محطة T2 الشمالية'
+  awk '{
+    print "station K" NR " k | k\nstation S" NR " " $0 " | " $0
+    print "track " (NR == 1 ? "A" : "S" (NR - 1)) " K" NR " S" NR
+    print "service L" NR " " $0 " | " $0 "\nstops S" NR " K" NR
+    stops = stops " S" NR
+  } END { print "service X x | x\nstops A" stops }' names
+} > railway
+
+# A name mustn't turn the phrase around it, or be turned by it.
+cat > phrases <<'END'
+החליפו ב{station}. | Change at {station} 2
+{station}: بدل هنا! | {station}: change here
 END
 
 {
-  echo 'station A Aber | Mouth'
-  awk '{ print "station S" NR " " $0 " | " $0 "\ntrack A S" NR "\nservice X" NR " a | b\nstops A S" NR }' names
-} > railway
-
-{
   echo '<!doctype html><meta charset="utf-8">'
-  "$PROGRAM" railway --station A
-  sed 's|.*|<p><bdi>&</bdi></p>|' names
+  while read -r phrase; do
+    { cat railway; echo "phrase change-at $phrase"; } > worded
+    "$PROGRAM" worded --station A
+  done < phrases
+
+  {
+    sed -n 's/^station A //p' railway | tr '|' '\n'
+    cat names
+    tr '|' '\n' < phrases | while read -r phrase; do
+      sed "s|.*|${phrase%%'{station}'*}<bdi>&</bdi>${phrase##*'{station}'}|" names
+    done
+  } | sed 's|.*|<p><bdi>&</bdi></p>|'
+
   cat <<'END'
 <script>
 const unseen = /[\s\p{Cf}]/gu, plain = element => element.textContent.replace(unseen, "");
