@@ -34,6 +34,8 @@
 - A train that comes back to call here again is drawn as far as its last stop before that.
 - Both names are printed even if they're the same. A name can't be blank, or hold a | or a control
   character.
+- A name or a phrase is set in the direction of its first letter, and a name inside a phrase keeps
+  its own. To set one from right to left though it begins with a Latin word, put U+200F first.
 - A station that no train leaves still gets a poster, which says so.
 - The palette has ten colors, which are given out in the file's order and then repeat.
 - `--out` makes its folder and replaces posters of the same name, but never the network file. It

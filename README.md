@@ -83,6 +83,8 @@ Only tested:
   the viewer picks the font. Tests in Chromium measure some awkward posters, and each character of
   Liberation Sans and DejaVu Sans that a service's code may hold. Other fonts, such as those for
   Chinese or the Indian scripts, aren't measured.
+- That Hebrew and Arabic come out in order, even with Latin words, digits and punctuation. That's
+  tested in Chromium, and needs a viewer that follows Unicode's marks of direction.
 - What `--out` saves, and that it never replaces the network file.
 
 A railway of 2,500 stations and 300 services takes about two seconds.

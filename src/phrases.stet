@@ -1,4 +1,5 @@
 // The poster's own words, which a railway can give in its two languages.
+import ./direction { has_right_to_left, isolate }
 import ./network { Names }
 
 // Where a station's name goes in a phrase.
@@ -24,7 +25,13 @@ pub fn Phrases.say(self, phrase: Phrase) -> Names {
 
 pub fn Phrases.change_at(self, station: Names) -> Names {
   Names { first, second } = @say(:change_at)
-  Names { first: first.replace(slot, station.first), second: second.replace(slot, station.second) }
+  Names { first: fill(first, station.first), second: fill(second, station.second) }
+}
+
+// A name keeps its own direction, and doesn't decide the phrase's.
+fn fill(wording: Str, name: Str) -> Text {
+  may_turn = has_right_to_left(wording) or has_right_to_left(name)
+  wording.replace(slot, if may_turn { isolate(name) } else { name })
 }
 
 test "a station's names go where the railway's wording puts them" {

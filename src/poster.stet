@@ -1,6 +1,7 @@
 // Draws one station's poster.
 import markup
 import ./changes { Planner }
+import ./direction
 import ./key { Key, explains }
 import ./label { Label, Note, is_good_advice }
 import ./layout { Layout, Point, Turn }
@@ -160,7 +161,8 @@ fn Poster.document(self) -> Text {
 
   content.push(svg.rectangle("panel", panel, key_color))
   content.push(@key.draw(Point { x: left, y: panel.y + key_gap }, width))
-  svg.document("{@origin.first} / {@origin.second}", page, content)
+  both_names = "{direction.marked(@origin.first)} / {direction.marked(@origin.second)}"
+  svg.document(both_names, page, content)
 }
 
 fn Poster.header(self, page: Area) -> Html {

@@ -34,6 +34,12 @@ test "the palette has ten colors, and then repeats" {
   expect Set.of(colors[..10]).size == 10 and colors[10..] == colors[..2]
 }
 
+test "each name in the file's title keeps its own direction" {
+  railway = network_file.parse("station A חיפה | 2 Haifa")
+  expect draw(railway, all_runs(railway), StationId(0))
+    .contains("<title>\u{2068}חיפה\u{2069} / 2 Haifa</title>")
+}
+
 // Which station a sign is for. It has to have both names, whole.
 fn station_of(sign: Sign) -> Int {
   station = model.first_names.find(sign.names[0]) else panic("{sign.names} isn't a station")

@@ -1,5 +1,6 @@
 // The few SVG elements that a poster is made of. Each takes one line of the file.
 import markup
+import ./direction
 import ./layout { Point, Turn }
 import ./text_width
 
@@ -62,7 +63,7 @@ pub fn text(
   baseline = at.y + font.size * 36 / 100
   weight = if font.is_bold { "bold" } else { "normal" }
   """
-    <text class="{class}" x="{at.x}" y="{baseline}" font-size="{font.size}" font-weight="{weight}" text-anchor="{anchor.name}" fill="{color}">{words}</text>
+    <text class="{class}" x="{at.x}" y="{baseline}" font-size="{font.size}" font-weight="{weight}" text-anchor="{anchor.name}" fill="{color}">{direction.marked(words)}</text>
 
     """
 }

@@ -42,12 +42,13 @@ for (const code of document.querySelectorAll(".code")) {
   rooms.set(code.textContent, code.previousElementSibling.getAttribute("width") - 4);
 }
 
-// Small text is rounded to whole pixels, so this measures it at ten times the badge's size.
+// Small text is rounded to whole pixels, so this measures it at ten times the badge's size. A fault
+// is named by its code's second character, since the first may be a mark of direction.
 for (const family of ["DejaVu Sans", "Liberation Sans"]) {
   for (const weight of ["normal", "bold"]) {
     pen.font = `${weight} 120px "${family}"`;
     for (const [code, room] of rooms) {
-      if (pen.measureText(code).width / 10 > room) faults.add(code.codePointAt(0).toString(16));
+      if (pen.measureText(code).width / 10 > room) faults.add([...code][1].codePointAt(0).toString(16));
     }
   }
 }
