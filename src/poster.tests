@@ -40,6 +40,13 @@ test "each name in the file's title keeps its own direction" {
     .contains("<title>\u{2068}חיפה\u{2069} / 2 Haifa</title>")
 }
 
+test "a code can be read on bright green" {
+  poster = poster_of("A", "track A B; service X a | b; stops A B; color #00ff00")
+  codes = reading.elements(poster).filter(element => element.is_a("code"))
+  expect codes.size == 3
+  for code in codes { expect reading.contrast(code.get("fill"), "#00ff00") >= 3.0 }
+}
+
 // Which station a sign is for. It has to have both names, whole.
 fn station_of(sign: Sign) -> Int {
   station = model.first_names.find(sign.names[0]) else panic("{sign.names} isn't a station")

@@ -68,6 +68,24 @@ pub fn Element.brightness(self) -> Int {
   (299 * Int(red) + 587 * Int(green) + 114 * Int(blue)) / 1000
 }
 
+// How far apart two colors look, as WCAG measures it: from 1 for the same to 21 for black on white.
+pub fn contrast(a: Str, b: Str) -> F64 {
+  ratio = (light_of(a) + 0.05) / (light_of(b) + 0.05)
+  if ratio < 1.0 { 1.0 / ratio } else { ratio }
+}
+
+fn light_of(color: Str) -> F64 {
+  [red, green, blue] = color[1..].bytes.chunks(2).map(hex => {
+    level = F64(hex.parse_digits(16) else panic("not hex")) / 255.0
+    if level <= 0.04045 { level / 12.92 } else { ((level + 0.055) / 1.055).pow(2.4) }
+  }) else panic("{color} isn't a color")
+
+  0.2126 * red + 0.7152 * green + 0.0722 * blue
+}
+
+expect contrast("#000000", "#ffffff").to_fixed(2) == "21.00"
+expect contrast("#ffffff", "#767676").to_fixed(2) == "4.54"
+
 fn around(left: Int, top: Int, right: Int, bottom: Int, border: Int) -> Bounds {
   Bounds { left: left - border, top: top - border, right: right + border, bottom: bottom + border }
 }
