@@ -182,7 +182,7 @@ fn check_all_is_visible(drawing: [Element]) {
         else panic("{element.words()} is off the paper")
 
       expect drawing[ground].bounds().holds(bounds)
-      expect (element.brightness() - drawing[ground].brightness()).abs() >= 100
+      expect reading.contrast(element.get("fill"), drawing[ground].get("fill")) >= 3.0
     }
   }
 }
@@ -230,4 +230,28 @@ test "and on a railway whose file lists little but the stops" {
   for seed in 0..40 {
     check_every_poster(model.ring_plans(u64(seed)), model.wording_of(127 - seed))
   }
+}
+
+// This poster has the color on a line that turns, on a highlighted dot, in a note and in the key.
+fn check_color(red: u8, green: u8, blue: u8) {
+  color = "color #{red.hex(2)}{green.hex(2)}{blue.hex(2)}"
+  lines = """
+    track A B C D; track C E
+    service X a | b; stops A C D; {color}
+    service Y a | b; stops A E; {color}
+    service L a | b; stops B C; {color}
+    """
+
+  drawing = reading.elements(poster_of("A", lines))
+  check_nothing_is_covered(drawing)
+  check_all_is_visible(drawing)
+}
+
+test "a poster can be read whatever color its services have" (red: u8, green: u8, blue: u8) {
+  check_color(red, green, blue)
+}
+
+test "that goes for colors from all over the range" {
+  levels: List<u8> = [0, 51, 102, 153, 204, 255]
+  check_color(each(levels), each(levels), each(levels))
 }

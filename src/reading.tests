@@ -58,16 +58,6 @@ pub fn Element.paint(self) -> List<Bounds> {
   if @get("d") == "" { [@bounds()] } else { @pieces(is_squared: false) }
 }
 
-// How bright an element's fill is, from 0 to 255.
-pub fn Element.brightness(self) -> Int {
-  [red, green, blue] = @get("fill")[1..].bytes
-      .chunks(2)
-      .map(hex => hex.parse_digits(16) else panic("not hex"))
-    else panic("{@source} has no color")
-
-  (299 * Int(red) + 587 * Int(green) + 114 * Int(blue)) / 1000
-}
-
 // How far apart two colors look, as WCAG measures it: from 1 for the same to 21 for black on white.
 pub fn contrast(a: Str, b: Str) -> F64 {
   ratio = (light_of(a) + 0.05) / (light_of(b) + 0.05)
