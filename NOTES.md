@@ -38,5 +38,6 @@
   its own. To set one from right to left though it begins with a Latin word, put U+200F first.
 - A station that no train leaves still gets a poster, which says so.
 - The palette has ten colors, which are given out in the file's order and then repeat.
+- A service's code is white, or dark where white would have a contrast of less than 3 to 1.
 - `--out` makes its folder and replaces posters of the same name, but never the network file. It
   leaves other files alone, such as the poster of a station that has closed.

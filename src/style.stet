@@ -1,4 +1,5 @@
 // The colors, fonts and small symbols that the parts of a poster share.
+import colors
 import markup
 import ./layout { Point }
 import ./network { Names, Network, ServiceId }
@@ -92,9 +93,16 @@ pub fn Badge.draw(self, center: Point) -> Html {
   "{plate}{code}"
 }
 
-fn is_light(color: Str) -> Bool {
-  rgb = color[1..].parse_digits(16) else panic("a color is #rrggbb")
-  299 * (rgb >> 16) + 587 * ((rgb >> 8) & 255) + 114 * (rgb & 255) > 150_000
+// How well a color and white stand out from each other, by WCAG's measure, from 1 to 21.
+fn contrast_with_white(color: Str) -> F64 {
+  rgb = colors.parse(color) else panic("a color is #rrggbb")
+  luminance = 0.2126 * light(rgb.red()) + 0.7152 * light(rgb.green()) + 0.0722 * light(rgb.blue())
+  1.05 / (luminance + 0.05)
 }
+
+fn light(channel: u8) -> F64 { colors.srgb_to_linear(F64(channel) / 255.0) }
+
+// Whether a color is too light for white text.
+fn is_light(color: Str) -> Bool { contrast_with_white(color) < 3.0 }
 
 expect is_light("#ffd400") and not is_light("#1668B8")
