@@ -47,6 +47,14 @@ test "a code can be read on bright green" {
   for code in codes { expect reading.contrast(code.get("fill"), "#00ff00") >= 3.0 }
 }
 
+test "a white line can be seen on the white paper" {
+  drawing = reading.elements(poster_of("A", "track A B; service X a | b; stops A B; color #ffffff"))
+  lane = drawing.first_where(element => element.is_a("lane")) else panic("there's no lane")
+  expect drawing.any(path => {
+    path.get("d") == lane.get("d") and reading.contrast(path.get("stroke"), "#ffffff") >= 2.0
+  })
+}
+
 // Which station a sign is for. It has to have both names, whole.
 fn station_of(sign: Sign) -> Int {
   station = model.first_names.find(sign.names[0]) else panic("{sign.names} isn't a station")
