@@ -195,6 +195,25 @@ fn check_all_is_visible(drawing: [Element]) {
   }
 }
 
+// A line, a dot or a badge stands out from the paper by its own color, or by a rim all around it.
+fn check_shapes_stand_out(drawing: [Element]) {
+  paper = drawing.first_where(element => element.is_a("paper")) else panic("there's no paper")
+  stands_out = drawing.map(element => {
+    not element.paint().is_empty() and reading.contrast(element.color(), paper.get("fill")) >= 2.0
+  })
+
+  for at, shape in drawing {
+    if shape.get("class") is not "lane" | "dot" | "badge" or stands_out[at] { continue }
+    for piece in shape.paint() {
+      rim = piece.grown(1)
+      ground = drawing[..at].find_last_where(under => under.paint().any(paint => paint.holds(rim)))
+        else panic("{shape.source} is off the paper")
+
+      expect stands_out[ground]
+    }
+  }
+}
+
 fn check_header(plans: [Plan], wording: Wording, origin: Int, drawing: [Element]) {
   header = reading.area_of(drawing, "header")
   expect reading.words_in(drawing, "origin", header)
@@ -218,6 +237,7 @@ fn check_every_poster(plans: [Plan], wording: Wording) {
     check_key(plans, wording, drawing, signs)
     check_nothing_is_covered(drawing)
     check_all_is_visible(drawing)
+    check_shapes_stand_out(drawing)
   }
 }
 
@@ -253,6 +273,7 @@ fn check_color(red: u8, green: u8, blue: u8) {
   drawing = reading.elements(poster_of("A", lines))
   check_nothing_is_covered(drawing)
   check_all_is_visible(drawing)
+  check_shapes_stand_out(drawing)
 }
 
 test "a poster can be read whatever color its services have" (red: u8, green: u8, blue: u8) {

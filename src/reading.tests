@@ -32,6 +32,8 @@ pub fn Bounds.holds(self, inner: Bounds) -> Bool {
   @left <= inner.left and inner.right <= @right and @top <= inner.top and inner.bottom <= @bottom
 }
 
+pub fn Bounds.grown(self, border: Int) -> Bounds { around(@left, @top, @right, @bottom, border) }
+
 // The bounds of a rectangle, a dot or a text.
 pub fn Element.bounds(self) -> Bounds {
   if @source.starts_with("<circle") {
@@ -56,6 +58,11 @@ pub fn Element.paint(self) -> List<Bounds> {
   if @get("class") is "" | "arrow" { return [] }
 
   if @get("d") == "" { [@bounds()] } else { @pieces(is_squared: false) }
+}
+
+// The color at an element's outside.
+pub fn Element.color(self) -> Str {
+  if @get("stroke") == "" { @get("fill") } else { @get("stroke") }
 }
 
 // How far apart two colors look, as WCAG measures it: from 1 for the same to 21 for black on white.
