@@ -39,5 +39,7 @@
 - A station that no train leaves still gets a poster, which says so.
 - The palette has ten colors, which are given out in the file's order and then repeat.
 - A service's code is white, or dark where white would have a contrast of less than 3 to 1.
+- A color that's too pale for the paper, with a contrast of less than 2 to 1, is kept, and its line,
+  dots and badges get a thin dark edge.
 - `--out` makes its folder and replaces posters of the same name, but never the network file. It
   leaves other files alone, such as the poster of a station that has closed.

@@ -77,8 +77,8 @@ Only tested:
   compare the dots, the order, the colors, the names, the best changes, the highlights and the key
   with a plain model. Those railways have seven stations and up to six services, with stations left
   for the program to find, and colors and phrases of their own. The tests also check that no text or
-  dot is covered, that each text stands out from what's behind it, and that no lines cross. Which way
-  is the trunk has only a few examples.
+  dot is covered, that each text, line, dot and badge stands out whatever the service's color, and
+  that no lines cross. Which way is the trunk has only a few examples.
 - That names fit. They're never cut or wrapped, but the room for them is a generous estimate, since
   the viewer picks the font. Tests in Chromium measure some awkward posters, and each character of
   Liberation Sans and DejaVu Sans that a service's code may hold. Other fonts, such as those for

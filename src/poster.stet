@@ -213,8 +213,8 @@ fn Poster.lane(self, lane: Size) -> Html {
   dots =
     [start] + marks[1..].filter(mark => mark.has_dot).map(mark => @layout.point(mark.place, lane))
   Html.join([
-    svg.downward_line("lane", start, turns, end.y, badge.color),
-    Html.join(dots.map(center => svg.ring("dot", center, badge.color))),
+    style.line(start, turns, end.y, badge.color),
+    Html.join(dots.map(center => style.dot(center, badge.color))),
     badge.draw(start.moved(0, badge_drop)),
     badge.draw(end),
   ])

@@ -1,7 +1,7 @@
 // The colors, fonts and small symbols that the parts of a poster share.
 import colors
 import markup
-import ./layout { Point }
+import ./layout { Point, Turn }
 import ./network { Names, Network, ServiceId }
 import ./svg { Area, Font }
 
@@ -42,10 +42,27 @@ pub fn NameStyle.write(self, class: Str, names: Names, at: Point) -> Html {
 }
 
 // The highlight behind a dot where a change is suggested.
-pub fn halo(center: Point) -> Html {
-  radius = 15
+pub fn halo(center: Point) -> Html { disk("halo", center, 15, yellow) }
+
+fn disk(class: Str, center: Point, radius: Int, color: Str) -> Html {
   area = Area { x: center.x - radius, y: center.y - radius, width: 2 * radius, height: 2 * radius }
-  svg.rectangle("halo", area, yellow, radius)
+  svg.rectangle(class, area, color, radius)
+}
+
+// Puts a shape on a slightly larger dark one, if its color alone would be lost on the paper.
+fn edged(color: Str, shape: Html, edge: Html) -> Html {
+  if contrast_with_white(color) < 2.0 { "{edge}{shape}" } else { shape }
+}
+
+// A service's line.
+pub fn line(start: Point, turns: [Turn], end_y: Int, color: Str) -> Html {
+  edge = svg.downward_line("edge", start, turns, end_y, soft_ink, svg.line_width + 2)
+  edged(color, svg.downward_line("lane", start, turns, end_y, color), edge)
+}
+
+// A stop on a service's line.
+pub fn dot(center: Point, color: Str) -> Html {
+  edged(color, svg.ring("dot", center, color), disk("edge", center, svg.ring_radius + 1, soft_ink))
 }
 
 // A service's code on its color, which identifies it even to people who can't tell colors apart.
@@ -87,7 +104,9 @@ pub fn Badge.draw(self, center: Point) -> Html {
     height: badge_height,
   }
 
-  plate = svg.rectangle("badge", area, @color, radius: 4)
+  around = Area { x: area.x - 1, y: area.y - 1, width: width + 2, height: badge_height + 2 }
+  edge = svg.rectangle("edge", around, soft_ink, radius: 5)
+  plate = edged(@color, svg.rectangle("badge", area, @color, radius: 4), edge)
   code =
     svg.text("code", @code, center, badge_font, if is_light(@color) { ink } else { white }, :middle)
   "{plate}{code}"

@@ -6,6 +6,9 @@ import ./text_width
 
 const fonts = "'Liberation Sans', Arial, Helvetica, sans-serif"
 
+pub const line_width = 8
+pub const ring_radius = 9  // To the outside of its rim.
+
 pub data Area { x: Int, y: Int, width: Int, height: Int }
 
 pub data Font { size: Int, is_bold: Bool = false }
@@ -36,7 +39,7 @@ pub fn rectangle(class: Str, area: Area, fill: Str, radius: Int = 0) -> Html {
 // A white disk with a colored rim.
 pub fn ring(class: Str, center: Point, color: Str) -> Html {
   """
-    <circle class="{class}" cx="{center.x}" cy="{center.y}" r="7" fill="#ffffff" stroke="{color}" stroke-width="4"/>
+    <circle class="{class}" cx="{center.x}" cy="{center.y}" r="{ring_radius - 2}" fill="#ffffff" stroke="{color}" stroke-width="4"/>
 
     """
 }
@@ -69,7 +72,14 @@ pub fn text(
 }
 
 // Draws a line from `start` down to the height `end_y`, moving right at each turn.
-pub fn downward_line(class: Str, start: Point, turns: [Turn], end_y: Int, color: Str) -> Html {
+pub fn downward_line(
+  class: Str,
+  start: Point,
+  turns: [Turn],
+  end_y: Int,
+  color: Str,
+  width: Int = line_width,
+) -> Html {
   var path = "M {start.x} {start.y}"
   for turn in turns {
     Turn { from_x, to_x, y, first_radius: first, second_radius: second } = turn
@@ -79,7 +89,7 @@ pub fn downward_line(class: Str, start: Point, turns: [Turn], end_y: Int, color:
 
   path.add(" V {end_y}")
   """
-    <path class="{class}" d="{path}" fill="none" stroke="{color}" stroke-width="8"/>
+    <path class="{class}" d="{path}" fill="none" stroke="{color}" stroke-width="{width}"/>
 
     """
 }
