@@ -28,6 +28,10 @@ test "names are kept as they're written" {
     == [Station { code: "K-1", names: Names { first: "京都 #1", second: "Kyōto & <Co>" } }]
 }
 
+test "a comment ends at a carriage return" {
+  expect parse("# A railway\rstation A Un | One\r").stations.size == 1
+}
+
 test "a service is described by the lines below it" {
   railway = parse(stations + "track A B\nservice X a | b\ncolor #A0b1c2\none-way\nstops A B")
   expect railway.services[0] is Service { code: "X", is_one_way: true, is_circular: false, .. }
