@@ -32,6 +32,21 @@ test "a comment ends at a carriage return" {
   expect parse("# A railway\rstation A Un | One\r").stations.size == 1
 }
 
+table Ending | text: Str {
+  lf         | "\n"
+  cr_lf      | "\r\n"
+  cr         | "\r"
+}
+
+test "a file says the same however each of its lines ends" (endings: [Ending; 7]) {
+  lines = ["# Tracks", "track A B", " ", "service X a | b", "# Stops", "stops A B", "one-way"]
+  var text = ""
+  for at, line in lines { text.add(line + endings[at].text) }
+
+  expect parse(stations + text) == parse(stations + lines.join("\n"))
+  expect refusal(text + "oops") == "12: a line can't begin with 'oops'"
+}
+
 test "a service is described by the lines below it" {
   railway = parse(stations + "track A B\nservice X a | b\ncolor #A0b1c2\none-way\nstops A B")
   expect railway.services[0] is Service { code: "X", is_one_way: true, is_circular: false, .. }
