@@ -36,6 +36,7 @@
   character.
 - A name or a phrase is set in the direction of its first letter, and a name inside a phrase keeps
   its own. To set one from right to left though it begins with a Latin word, put U+200F first.
+- A line of the file may end in LF, CR LF or CR.
 - A station that no train leaves still gets a poster, which says so.
 - The palette has ten colors, which are given out in the file's order and then repeat.
 - A service's code is white, or dark where white would have a contrast of less than 3 to 1.

@@ -29,8 +29,9 @@ type Reader {
 }
 
 pub fn parse(text: Str) -> Network {
+  plain = text.trim_prefix("\u{feff}").replace("\r\n", "\n").replace("\r", "\n")
   var reader = Reader {}
-  for index, line in text.trim_prefix("\u{feff}").lines() {
+  for index, line in plain.lines() {
     line_number = index + 1
     reader.read_line(line.trim(), line_number) catch e {
       fail Error { line_number, message: e.message }
