@@ -64,6 +64,7 @@ test "a mistake in a station or a track is refused with its line" {
   expect refusal("station") == "5: expected two names with a | between them"
   expect refusal("station E a | b | c") == "5: expected two names with a | between them"
   expect refusal("station E a | \u{3000}") == "5: a name is blank"
+  expect refusal("station E a | \u{200b}") == "5: a name is blank"
   expect refusal("station E a | b\u{1b}c") == "5: U+001B can't be printed"
   expect refusal("station E a\u{ffff} | b") == "5: U+FFFF can't be printed"
   expect refusal("station a a | b") == "5: there's already a station A"
