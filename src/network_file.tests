@@ -76,6 +76,31 @@ test "a mistake in a station or a track is refused with its line" {
   expect refusal("\ntrack A E") == "6: there's no station E above this line"
 }
 
+const invisible: List<Text> = [
+  " ",
+  "\u{a0}",
+  "\u{ad}",
+  "\u{200b}",
+  "\u{200c}",
+  "\u{200f}",
+  "\u{202b}",
+  "\u{2060}",
+  "\u{3164}",
+  "\u{fe0f}",
+  "\u{feff}",
+  "\u{e0020}",
+]
+
+test "a name is blank just if nothing in it can be seen" {
+  start = each("station E", "service X", "phrase title")
+  unseen = each(invisible) + " " + each(invisible)
+  expect refusal("{start} {unseen} | b") == "5: a name is blank"
+  expect refusal("{start} a | {unseen}") == "5: a name is blank"
+
+  name = "a{unseen}b"
+  expect parse("station E {name} | 1").stations[0].names == Names { first: name, second: "1" }
+}
+
 test "a mistake in a service is refused with its line" {
   service = "track A B D C A\nservice X a | b\n"
   expect refusal("stops A B") == "5: 'stops' has to follow a service"
