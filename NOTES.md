@@ -32,8 +32,8 @@
   station hangs from the header separately.
 - Routes that part don't join again, so a station that's reached in two ways is on both branches.
 - A train that comes back to call here again is drawn as far as its last stop before that.
-- Both names are printed even if they're the same. A name can't be blank, or hold a | or a control
-  character.
+- Both names are printed even if they're the same. A name can't be blank or all invisible characters,
+  or hold a | or a control character.
 - A name or a phrase is set in the direction of its first letter, and a name inside a phrase keeps
   its own. To set one from right to left though it begins with a Latin word, put U+200F first.
 - A line of the file may end in LF, CR LF or CR.

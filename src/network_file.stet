@@ -180,10 +180,14 @@ fn parse_names(text: Str) -> Names {
   [first, second] = text.split('|').map(name => unicode.trim(name))
     else fail mistake("expected two names with a | between them")
 
-  if first.is_empty() or second.is_empty() { fail mistake("a name is blank") }
+  if looks_blank(first) or looks_blank(second) { fail mistake("a name is blank") }
   check_printable(first)
   check_printable(second)
   Names { first, second }
+}
+
+fn looks_blank(name: Str) -> Bool {
+  name.chars.all(char => char.is_space() or unicode.is_default_ignorable(char))
 }
 
 // Refuses what an SVG can't hold or show, since a name with one of these wouldn't be printed whole.
