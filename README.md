@@ -44,8 +44,8 @@ It's UTF-8 text. Indentation and blank lines don't matter, and a line that begin
 ## What's proved, and what's tested
 
 Proved, for every railway:
-- **Routes.** Filling in a service's way adds no stop, loses none and keeps their order, and a track
-  joins each station on it to the next.
+- **Routes.** Filling in a service's way adds no stop, loses none and keeps their order. It goes by
+  every `(CODE)` that's listed, and a track joins each station on it to the next.
 - **Trains.** They follow their service's route in order, and twice around a circle. Every service
   runs forward, and backward too unless it's one-way.
 - **Lines.** Each starts where its train stops at this station, and goes down the tree through that

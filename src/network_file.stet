@@ -149,6 +149,12 @@ fn Reader.finish_service(self, draft: ServiceDraft) -> Service {
       and result.is_circular == draft.is_circular
   }
 
+  // It goes the way that its lines say, under its own code, names and color.
+  claim if succeeds {
+    (result.code, result.names, result.color) == (draft.code, draft.names, draft.color)
+      and every visit in draft.listed { result.route.has(visit) }
+  }
+
   check_stops(draft.listed, draft.is_circular)
   route = @tracks.route(draft.listed) catch e {
     span = "from {@stations[Int(e.from)].code} to {@stations[Int(e.to)].code}"

@@ -41,6 +41,11 @@ pub fn Tracks.route(self, listed: [Visit]) -> List<Visit> {
     result.filter(visit => visit.is_stop) == listed.filter(visit => visit.is_stop)
   }
 
+  // It goes by every station that's listed, even one that it runs through.
+  claim if succeeds {
+    every visit in listed { result.has(visit) }
+  }
+
   // The train never leaves the tracks, or jumps over a station.
   claim if succeeds {
     @is_along(result) and result.first() == listed.first() and result.last() == listed.last()
