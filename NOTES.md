@@ -10,6 +10,13 @@
 - **Which way does a train go between two stops?** The spec gives only the tracks and the stops. The
   way past the fewest stations is taken. A tie is refused rather than guessed, and the file can name
   a station that the train passes.
+- **Should a circle show its last stretch?** A train that comes back here is drawn only as far as
+  its last stop before that. On a one-way circle that stops at A B C D and runs through E, A's
+  poster doesn't have E, even if a change at D reaches it. The line could instead go on to end at A.
+- **Should a skipped station point to its dot on another branch?** If one train runs through it and
+  another gets there by a different way, it has no dot and no note on the first one's branch. The
+  spec forbids a change there, but it could have the direct train's badge.
+- **Should a file with no stations be refused?** It's accepted, and `--out` saves nothing.
 
 ## Rules that must always hold
 1. If a line has a dot at my station, that train stops there. If it stops there, it has a dot.
@@ -32,6 +39,8 @@
   station hangs from the header separately.
 - Routes that part don't join again, so a station that's reached in two ways is on both branches.
 - A train that comes back to call here again is drawn as far as its last stop before that.
+- A service that leaves twice in the same direction gets one line if its first trip covers the
+  second, and otherwise two.
 - Both names are printed even if they're the same. A name can't be blank or all invisible characters,
   or hold a | or a control character.
 - A name or a phrase is set in the direction of its first letter, and a name inside a phrase keeps

@@ -82,7 +82,8 @@ Only tested:
 - That names fit. They're never cut or wrapped, but the room for them is a generous estimate, since
   the viewer picks the font. Tests in Chromium measure some awkward posters, and each character of
   Liberation Sans and DejaVu Sans that a service's code may hold. Other fonts, such as those for
-  Chinese or the Indian scripts, aren't measured.
+  Chinese or the Indian scripts, aren't measured. Nor is height: a capital with two accents, such as
+  Ễ, comes very close to the name above it.
 - That Hebrew and Arabic come out in order, even with Latin words, digits and punctuation. That's
   tested in Chromium, and needs a viewer that follows Unicode's marks of direction.
 - What `--out` saves, and that it never replaces the network file.

@@ -118,8 +118,8 @@ fn whole_trip(service: Service) -> List<Visit> {
   if service.is_circular { service.route + service.route[1..] } else { service.route }
 }
 
-// Returns the longest useful ride on each train that leaves `origin`. A ride that would show
-// nothing new about its service, such as a circle's second lap, is left out.
+// Returns the longest useful ride on each train that leaves `origin`. A ride that adds nothing
+// to an earlier one of its service, such as a circle's second lap, is left out.
 pub fn departures(runs: [Run], origin: StationId) -> List<Ride> {
   claim every ride in result { leaves(runs, ride, origin) and not comes_back(runs, ride) }
 
