@@ -1,21 +1,6 @@
 # Notes
 
 ## Open questions about the spec
-- **Which way is "behind"?** A ticket machine serves every platform, so a strip shows the trains
-  that leave in every direction. What's discarded is the part of each train's trip before it calls
-  here.
-- **Which destinations get a change?** The spec asks for "changes for skipped stops", so only
-  stations that a train from here runs through get one. A line that no train from here runs on isn't
-  drawn, even if one change would reach it.
-- **Which way does a train go between two stops?** The spec gives only the tracks and the stops. The
-  way past the fewest stations is taken. A tie is refused rather than guessed, and the file can name
-  a station that the train passes.
-- **Should a circle show its last stretch?** A train that comes back here is drawn only as far as
-  its last stop before that. On a one-way circle that stops at A B C D and runs through E, A's
-  poster doesn't have E, even if a change at D reaches it. The line could instead go on to end at A.
-- **Should a skipped station point to its dot on another branch?** If one train runs through it and
-  another gets there by a different way, it has no dot and no note on the first one's branch. The
-  spec forbids a change there, but it could have the direct train's badge.
 - **Should a file with no stations be refused?** It's accepted, and `--out` saves nothing.
 
 ## Rules that must always hold
@@ -26,10 +11,20 @@
 4. A suggested change works: the first train takes me from here to the change, and the second calls
    there and then at my destination.
 5. Both names of every station are printed whole, with nothing over them and nothing off the edge.
+6. Every station on a strip, other than the one I'm at, has either a dot beside it or a note, and
+   never both.
+7. A "Direct train" note shows just the services that take me there without a change.
 
 ## Other rules
-- A station that some train from here stops at gets no advice, however slow that train is, and even
-  if its dot is on another branch.
+- One poster shows every direction. What's "behind" is the part of each train's trip before it calls
+  here.
+- Only the lines that trains from here run on are drawn, even if one change would reach another.
+- A train takes the way past the fewest stations, and a tie is refused.
+- A station that some train from here stops at gets no change, however slow that train is.
+- Where such a station is printed with no dot beside it, its names are set as a skipped station's.
+  Its note has the badge of each service that goes there directly, once each and in the file's
+  order, and then "Direct train". There's no arrow and no highlight.
+- The poster's own station never gets a note, and stays in bold where a train runs back through it.
 - Only journeys with one change are suggested. A skipped station that needs more, or can't be
   reached, says "No direct train".
 - The best change is the one that travels past the fewest stations, then the one with the fewest
@@ -38,7 +33,8 @@
 - The trunk is the way that the most trains take, and then the longest. Each direction out of the
   station hangs from the header separately.
 - Routes that part don't join again, so a station that's reached in two ways is on both branches.
-- A train that comes back to call here again is drawn as far as its last stop before that.
+- A train that comes back to call here again is drawn as far as its last stop before that. So a
+  circle's poster leaves out any station that's run through between that stop and here.
 - A service that leaves twice in the same direction gets one line if its first trip covers the
   second, and otherwise two.
 - Both names are printed even if they're the same. A name can't be blank or all invisible characters,
