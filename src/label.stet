@@ -29,8 +29,10 @@ const note_style = NameStyle {
 
 pub data Transfer { first: Badge, second: Badge, station: StationId }
 
-// Advice for a skipped station. It has no transfer if a single change can't get there.
-pub data Note { transfer: Transfer?, words: Names }
+// How to get to a skipped station.
+pub type Journey = change(Transfer) | no_single_change
+
+pub data Note { journey: Journey, words: Names }
 
 pub data Label { names: Names, note: Note? }
 
@@ -48,8 +50,8 @@ pub spec fn is_good_advice(note: Note?, railway: Network, from: StationId, to: S
 
   match note {
     none => false
-    some(Note { transfer: some(transfer), .. }) => works(transfer, railway, from, to)
-    some(Note { transfer: none, .. }) => every change: StationId {
+    some(Note { journey: :change(transfer), .. }) => works(transfer, railway, from, to)
+    some(Note { journey: :no_single_change, .. }) => every change: StationId {
       not (has_direct_train(railway, from, change) and has_direct_train(railway, change, to))
     }
   }
@@ -62,14 +64,14 @@ pub fn Label.new(railway: Network, planner: Planner, station: StationId) -> Labe
 
   // The words name the station where the two badges meet.
   claim if result.note is some(note) {
-    note.words == match note.transfer {
-      some(transfer) => railway.phrases.change_at(railway.stations[transfer.station].names)
-      none => railway.phrases.say(:no_direct)
+    note.words == match note.journey {
+      :change(transfer) => railway.phrases.change_at(railway.stations[transfer.station].names)
+      :no_single_change => railway.phrases.say(:no_direct)
     }
   }
 
   // The change is the planner's, so it's the best one.
-  claim if result.note is some(Note { transfer: some(transfer), .. }) {
+  claim if result.note is some(Note { journey: :change(transfer), .. }) {
     planner.advise(station) is :change(change)
       and transfer.first.service == planner.runs[change.first.run].service
       and transfer.second.service == planner.runs[change.second.run].service
@@ -86,22 +88,25 @@ pub fn Label.new(railway: Network, planner: Planner, station: StationId) -> Labe
 fn note_for(railway: Network, planner: Planner, destination: StationId) -> Note? {
   match planner.advise(destination) {
     :direct => none
-    :no_single_change => Note { transfer: none, words: railway.phrases.say(:no_direct) }
+    :no_single_change => Note { journey: :no_single_change, words: railway.phrases.say(:no_direct) }
     :change(change) => {
       station = change.first.end(planner.runs)
       first = Badge(railway, change.first.service(planner.runs))
       second = Badge(railway, change.second.service(planner.runs))
       words = railway.phrases.change_at(railway.stations[station].names)
-      Note { transfer: Transfer { first, second, station }, words }
+      Note { journey: :change(Transfer { first, second, station }), words }
     }
   }
 }
 
-pub fn Label.transfer(self) -> Transfer? { (try @note).transfer }
+pub fn Label.transfer(self) -> Transfer? {
+  :change(transfer) = (try @note).journey else return none
+  transfer
+}
 
 pub fn Label.extent(self) -> Extent {
   note = @note else return Extent { width: served_style.room_for(@names), depth: names_depth }
-  note_width = note.indent() + note_style.room_for(note.words)
+  note_width = note.journey.width() + note_style.room_for(note.words)
   Extent { width: max(skipped_style.room_for(@names), note_width), depth: note_depth }
 }
 
@@ -110,19 +115,26 @@ pub fn Label.draw(self, at: Point) -> Html {
   Html.join([skipped_style.write("station", @names, at), note.draw(at.moved(0, note_drop))])
 }
 
-// How far the badges push the words to the right.
-fn Note.indent(self) -> Int {
-  transfer = @transfer else return 0
-  transfer.first.width() + arrow_room + transfer.second.width() + words_gap
+fn Note.draw(self, at: Point) -> Html {
+  Html.join([@journey.draw(at), note_style.write("note", @words, at.moved(@journey.width(), 0))])
 }
 
-fn Note.draw(self, at: Point) -> Html {
-  words = note_style.write("note", @words, at.moved(@indent(), 0))
-  Transfer { first, second, .. } = @transfer else return words
-  Html.join([
-    first.draw(at.moved(first.width() / 2, 0)),
-    svg.arrow(at.moved(first.width() + arrow_room / 2, 0), ink),
-    second.draw(at.moved(first.width() + arrow_room + second.width() / 2, 0)),
-    words,
-  ])
+// How far the badges push the words to the right.
+fn Journey.width(self) -> Int {
+  match self {
+    :change(Transfer { first, second, .. }) =>
+      first.width() + arrow_room + second.width() + words_gap
+    :no_single_change => 0
+  }
+}
+
+fn Journey.draw(self, at: Point) -> Html {
+  match self {
+    :change(Transfer { first, second, .. }) => Html.join([
+      first.draw(at.moved(first.width() / 2, 0)),
+      svg.arrow(at.moved(first.width() + arrow_room / 2, 0), ink),
+      second.draw(at.moved(first.width() + arrow_room + second.width() / 2, 0)),
+    ])
+    :no_single_change => ""
+  }
 }

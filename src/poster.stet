@@ -104,7 +104,7 @@ fn Poster.new(railway: Network, runs: [Run], origin: StationId) -> Poster {
 
   // A traveler who is told to change can find the change: it's a dot on the first train's line.
   claim every label in result.labels {
-    if label.note is some(Note { transfer: some(transfer), .. }) {
+    if label.note is some(Note { journey: :change(transfer), .. }) {
       shows_stop(result, Int(transfer.first.service), transfer.station)
     }
   }
@@ -112,7 +112,7 @@ fn Poster.new(railway: Network, runs: [Run], origin: StationId) -> Poster {
   // The key explains every badge.
   claim every badge in result.badges { explains(result.key, railway, badge.service) }
   claim every label in result.labels {
-    if label.note is some(Note { transfer: some(transfer), .. }) {
+    if label.note is some(Note { journey: :change(transfer), .. }) {
       explains(result.key, railway, transfer.second.service)
     }
   }
