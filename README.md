@@ -2,8 +2,8 @@
 
 Draws a "trains from here" poster for each station of a railway, as an SVG. Every train that leaves
 the station is a line, with a dot wherever it stops. The lines run side by side down a trunk and turn
-off into branches. Each station has both of its names, and one that every train skips says where to
-change.
+off into branches. Each station has both of its names. One with no dot beside it says which trains
+get there directly, or else where to change.
 
     stet build
     tmp/main examples/valleys.txt --out tmp/posters          # saves CODE.svg for every station
@@ -39,7 +39,7 @@ It's UTF-8 text. Indentation and blank lines don't matter, and a line that begin
 | `color #rrggbb` | Its color, in place of one from the palette. |
 | `one-way` | It runs only in the listed direction. Otherwise it runs both ways. |
 | `circular` | It ends where it begins, and passengers can stay on past there. |
-| `phrase KEY WORDS \| WORDS` | Translates the poster's own words, which are otherwise English. The keys are `title`, `no-trains`, `stops`, `passes`, `change-here`, `change-at` and `no-direct`. |
+| `phrase KEY WORDS \| WORDS` | Translates the poster's own words, which are otherwise English. The keys are `title`, `no-trains`, `stops`, `passes`, `change-here`, `change-at`, `no-direct` and `direct`. |
 
 ## What's proved, and what's tested
 

@@ -7,6 +7,7 @@ phrase passes Nid yw'r trên yn galw | Train doesn't stop
 phrase change-here Newidiwch yma | Change here
 phrase change-at Newid: {station} | Change at {station}
 phrase no-direct Dim trên uniongyrchol | No direct train
+phrase direct Trên uniongyrchol | Direct train
 
 station PGW Porth Gwyn | Whitehaven Quay
 station TMW Traeth Mawr | Great Sands

@@ -1,5 +1,5 @@
-// Works out where to change for a station that no train from here stops at.
-import ./network { StationId }
+// Works out how to get to a skipped station: on a direct train, or else with a change.
+import ./network { ServiceId, StationId }
 import ./runs { Ride, Run, arrives, goes, is_ride, leaves }
 
 pub data Change { first: Ride, second: Ride }
@@ -125,6 +125,12 @@ pub fn Planner.advise(self, destination: StationId) -> Advice {
   }
 
   if best is some(change) { :change(change) } else { :no_single_change }
+}
+
+// The services that go there without a change, once each and in the file's order.
+pub fn Planner.direct_services(self, destination: StationId) -> List<ServiceId> {
+  rides = rides_from(@runs, @origin).filter(ride => ride.end(@runs) == destination)
+  Set.of(rides.map(ride => ride.service(@runs))).keys().sorted()
 }
 
 // Ranks journeys by distance, so that nobody doubles back without need, and then by stops, so that

@@ -1,4 +1,4 @@
-// What's written beside a station: its names and, if no train from here stops there, what to do.
+// What's written beside a station: its names and, if no line has a dot there, how to get to it.
 import markup
 import ./changes { Planner }
 import ./layout { Extent, Point }
@@ -11,6 +11,7 @@ const names_depth = 20
 const note_drop = 36  // From the middle of the names to the middle of the note.
 const note_depth = 56
 const arrow_room = 20  // Between the two badges of a change.
+const badge_gap = 4    // Between the badges of direct trains.
 const words_gap = 8
 
 const served_style = NameStyle {
@@ -30,7 +31,7 @@ const note_style = NameStyle {
 pub data Transfer { first: Badge, second: Badge, station: StationId }
 
 // How to get to a skipped station.
-pub type Journey = change(Transfer) | no_single_change
+pub type Journey = direct(List<Badge>) | change(Transfer) | no_single_change
 
 pub data Note { journey: Journey, words: Names }
 
@@ -44,27 +45,37 @@ spec fn works(transfer: Transfer, railway: Network, from: StationId, to: Station
     and carries(railway.services[transfer.second.service], transfer.station, to)
 }
 
-// Whether there's a note just when no train goes direct, and it has a working change if any exists.
-pub spec fn is_good_advice(note: Note?, railway: Network, from: StationId, to: StationId) -> Bool {
-  if from == to or has_direct_train(railway, from, to) { return note is none }
+// Whether the advice is a direct train just when there is one, and otherwise a working change if
+// any exists.
+pub spec fn is_good_advice(
+  journey: Journey,
+  railway: Network,
+  from: StationId,
+  to: StationId,
+) -> Bool {
+  if has_direct_train(railway, from, to) { return journey is :direct(_) }
 
-  match note {
-    none => false
-    some(Note { journey: :change(transfer), .. }) => works(transfer, railway, from, to)
-    some(Note { journey: :no_single_change, .. }) => every change: StationId {
+  match journey {
+    :direct(_) => false
+    :change(transfer) => works(transfer, railway, from, to)
+    :no_single_change => every change: StationId {
       not (has_direct_train(railway, from, change) and has_direct_train(railway, change, to))
     }
   }
 }
 
-pub fn Label.new(railway: Network, planner: Planner, station: StationId) -> Label {
+pub fn Label.new(railway: Network, planner: Planner, station: StationId, has_dot: Bool) -> Label {
   proved require are_runs_of(planner.runs, railway)
   claim result.names == railway.stations[station].names
-  claim is_good_advice(result.note, railway, planner.origin, station)
+  claim (result.note is none) == (has_dot or station == planner.origin)
+  claim if result.note is some(note) {
+    is_good_advice(note.journey, railway, planner.origin, station)
+  }
 
   // The words name the station where the two badges meet.
   claim if result.note is some(note) {
     note.words == match note.journey {
+      :direct(_) => railway.phrases.say(:direct)
       :change(transfer) => railway.phrases.change_at(railway.stations[transfer.station].names)
       :no_single_change => railway.phrases.say(:no_direct)
     }
@@ -81,13 +92,21 @@ pub fn Label.new(railway: Network, planner: Planner, station: StationId) -> Labe
   proof rides_are_journeys(railway, planner.runs)
 
   // A train that turns back may run through the origin, and nobody needs advice to get there.
-  note = if station == planner.origin { none } else { note_for(railway, planner, station) }
+  note = if has_dot or station == planner.origin {
+    none
+  } else {
+    note_for(railway, planner, station)
+  }
+
   Label { names: railway.stations[station].names, note }
 }
 
-fn note_for(railway: Network, planner: Planner, destination: StationId) -> Note? {
+fn note_for(railway: Network, planner: Planner, destination: StationId) -> Note {
   match planner.advise(destination) {
-    :direct => none
+    :direct => {
+      badges = planner.direct_services(destination).map(service => Badge(railway, service))
+      Note { journey: :direct(badges), words: railway.phrases.say(:direct) }
+    }
     :no_single_change => Note { journey: :no_single_change, words: railway.phrases.say(:no_direct) }
     :change(change) => {
       station = change.first.end(planner.runs)
@@ -122,6 +141,7 @@ fn Note.draw(self, at: Point) -> Html {
 // How far the badges push the words to the right.
 fn Journey.width(self) -> Int {
   match self {
+    :direct(badges) => badges.sum(badge => badge.width() + badge_gap) - badge_gap + words_gap
     :change(Transfer { first, second, .. }) =>
       first.width() + arrow_room + second.width() + words_gap
     :no_single_change => 0
@@ -130,6 +150,7 @@ fn Journey.width(self) -> Int {
 
 fn Journey.draw(self, at: Point) -> Html {
   match self {
+    :direct(badges) => draw_in_row(badges, at)
     :change(Transfer { first, second, .. }) => Html.join([
       first.draw(at.moved(first.width() / 2, 0)),
       svg.arrow(at.moved(first.width() + arrow_room / 2, 0), ink),
@@ -137,4 +158,14 @@ fn Journey.draw(self, at: Point) -> Html {
     ])
     :no_single_change => ""
   }
+}
+
+fn draw_in_row(badges: [Badge], at: Point) -> Html {
+  var parts = List<Html>(), left = 0
+  for badge in badges {
+    parts.push(badge.draw(at.moved(left + badge.width() / 2, 0)))
+    left += badge.width() + badge_gap
+  }
+
+  Html.join(parts)
 }

@@ -1,10 +1,10 @@
 import ./runs { all_runs }
 import ./samples
 
-fn label_from_b(station: Str, lines: Str) -> Label {
+fn label_from_b(station: Str, lines: Str, has_dot: Bool = false) -> Label {
   railway = samples.railway("track A B C D E; {lines}")
   runs = all_runs(railway)
-  Label(railway, Planner(runs, samples.station("B")), samples.station(station))
+  Label(railway, Planner(runs, samples.station("B")), samples.station(station), has_dot)
 }
 
 const express = "service X a | b; stops B E; "
@@ -21,7 +21,7 @@ test "a skipped station that one change can't reach says that there's no direct 
 }
 
 test "a station that only some trains skip has no note" {
-  expect label_from_b("D", express + "service L a | b; stops B D").note is none
+  expect label_from_b("D", express + "service L a | b; stops B D", has_dot: true).note is none
 }
 
 test "nobody is told how to get to where they are" {

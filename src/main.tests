@@ -1,5 +1,6 @@
 // These tests run the real main on a simulated machine.
 import server/scenarios { CommandResult, read_file, run_command, start_command, write_file }
+import ./reading
 
 const line = """
   station A Aber | Mouth
@@ -96,5 +97,80 @@ test "a reader that goes away ends the tool with 141" with scenarios {
     process = start_command("line -s A")
     process.close_output()
     expect process.wait_for_exit(1m) == 141
+  })
+}
+
+// Saves A's poster, and reads down each line: its code, and each station with its dot or its note.
+fn lines_from_a(file: Str) -> List<Text> {
+  write_file("rail.txt", file)
+  expect run_command("rail.txt --station A --out posters") == CommandResult {}
+  drawing = reading.elements(read_file("posters/A.svg") else panic("no poster was saved"))
+  expect not drawing.any(element => element.get("class") is "arrow" | "halo")
+
+  reading.lines(drawing, reading.signs(drawing)).map(lane => {
+    stations = lane.passed.map(((sign, has_dot)) => {
+      dot: List<Text> = if has_dot { ["•"] } else { [] }
+      (sign.names.first_items(1) + dot + sign.plates.map(plate => plate.code) + sign.note).join(" ")
+    })
+
+    "{lane.plates[0].code}: {stations.join(", ")}"
+  })
+}
+
+const two_ways = """
+  station A Canol | Central
+  station B Bryn | Hill
+  station C Cwm | Valley
+  station D Dôl | Meadow
+  station E Eglwys | Church
+  station F Ffordd | Road
+  track A B C D
+  track A E F B
+  service X Cyflym | Express
+  stops A D
+
+  """
+
+test "a skipped station points to the train that gets there another way" with scenarios {
+  with_tool(() => {
+    expect lines_from_a(two_ways + "service L Lleol | Local\nstops A E F B\n")
+      == ["X: Bryn L Direct train, Cwm No direct train, Dôl •", "L: Eglwys •, Ffordd •, Bryn •"]
+  })
+}
+
+test "it has every direct service in the file's order, and the railway's words" with scenarios {
+  services = """
+    service M Canolig | Semi-fast
+    stops A (E) F B
+    service S Gwennol | Shuttle
+    stops A E
+    service L Lleol | Local
+    stops A E F B
+    """
+
+  with_tool(() => {
+    expect lines_from_a("phrase direct Trên uniongyrchol | Direct train\n" + two_ways + services)
+      == [
+        "X: Bryn M L Trên uniongyrchol Direct train, Cwm No direct train, Dôl •",
+        "M: Eglwys, Ffordd •, Bryn •",
+        "S: Eglwys •",
+        "L: Eglwys •, Ffordd •, Bryn •",
+      ]
+  })
+}
+
+test "it points to the same train, if that turns back and stops there" with scenarios {
+  file = """
+    station A Canol | Central
+    station B Bryn | Hill
+    station C Cwm | Valley
+    track A B C
+    service T Tro | Turnback
+    stops A C B
+    one-way
+    """
+
+  with_tool(() => {
+    expect lines_from_a(file) == ["T: Bryn T Direct train, Cwm •, Bryn •"]
   })
 }

@@ -41,6 +41,7 @@ pub table Phrase | english: Str                | translation: Str {
   change_here    | "Change here"               | "乗り換え | <Change> for another train here"
   change_at      | `Change at {station}`       | `{station}で乗換 | {station}: leave at {station}`
   no_direct      | "No direct train"           | "Dim trên | There's no direct train from here"
+  direct         | "Direct train"              | "Trên uniongyrchol o'r orsaf hon | Through train"
 }
 
 // The phrases that the file gives.

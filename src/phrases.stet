@@ -15,6 +15,7 @@ pub table Phrase | keyword: Str  | first: Str                  | second: Str {
   change_here    | "change-here" | "Change here"               | ""
   change_at      | "change-at"   | `Change at {station}`       | `{station}`
   no_direct      | "no-direct"   | "No direct train"           | ""
+  direct         | "direct"      | "Direct train"              | ""
 }
 
 pub data Phrases { given: Map<Phrase, Names> = Map() }

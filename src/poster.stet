@@ -5,7 +5,7 @@ import ./direction
 import ./key { Key, explains }
 import ./label { Label, Note, is_good_advice }
 import ./layout { Layout, Point, Turn }
-import ./network { Names, Network, StationId, carries }
+import ./network { Names, Network, StationId, carries, has_direct_train }
 import ./runs { Run, are_runs_of, offer_has_ride }
 import ./strip { Strip, dot_is_offered, has_dot_at, is_true_lane }
 import ./style { Badge, NameStyle, ink, is_true_badge, rule_color, white, yellow }
@@ -98,8 +98,19 @@ fn Poster.new(railway: Network, runs: [Run], origin: StationId) -> Poster {
   claim result.labels.size == result.strip.places.size
   claim every at, place in result.strip.places {
     result.labels[at].names == railway.stations[place.station].names
-      and is_good_advice(result.labels[at].note, railway, origin, place.station)
-      and result.labels[at] == Label(railway, Planner(runs, origin), place.station)
+      and result.labels[at] == Label(
+        railway,
+        Planner(runs, origin),
+        place.station,
+        result.strip.dotted_places().has(at),
+      )
+  }
+
+  claim every at, place in result.strip.places {
+    match result.labels[at].note {
+      some(note) => is_good_advice(note.journey, railway, origin, place.station)
+      none => place.station == origin or has_direct_train(railway, origin, place.station)
+    }
   }
 
   // A traveler who is told to change can find the change: it's a dot on the first train's line.
@@ -119,7 +130,11 @@ fn Poster.new(railway: Network, runs: [Run], origin: StationId) -> Poster {
 
   strip = Strip(runs, origin)
   planner = Planner(runs, origin)
-  labels = strip.places.map(place => Label(railway, planner, place.station))
+  dotted = strip.dotted_places()
+  labels = List.filled_by(strip.places.size, at => {
+    Label(railway, planner, strip.places[at].station, has_dot: dotted.has(at))
+  })
+
   transfers = labels.filter_map(label => label.transfer())
   badges = strip.lanes.map(lane => Badge(railway, lane.ride.service(runs)))
   shown = badges + transfers.map(transfer => transfer.second)

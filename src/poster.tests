@@ -96,10 +96,19 @@ fn check_lines(plans: [Plan], origin: Int, drawing: [Element], signs: [Sign]) {
   }
 }
 
-fn check_note(plans: [Plan], wording: Wording, origin: Int, sign: Sign) {
+fn check_note(plans: [Plan], wording: Wording, origin: Int, sign: Sign, has_dot: Bool) {
   destination = station_of(sign)
-  if destination == origin or plans.any(plan => plan.carries(origin, destination)) {
-    expect sign.note.is_empty() and sign.plates.is_empty()
+  if destination == origin or has_dot {
+    expect sign.is_bold and sign.note.is_empty() and sign.plates.is_empty()
+    return
+  }
+
+  expect not sign.is_bold
+  services = sign.plates.map(plate => service_of(plans, plate))
+  direct =
+    List.filled_by(plans.size, at => Int(at)).filter(at => plans[at].carries(origin, destination))
+  if not direct.is_empty() {
+    expect sign.note == wording.say(:direct) and services == direct and not sign.has_arrow
     return
   }
 
@@ -114,7 +123,7 @@ fn check_note(plans: [Plan], wording: Wording, origin: Int, sign: Sign) {
     change.second == changes[0].second and sign.note == wording.change_at(change.station)
   }) else panic("{sign.note} isn't the best of {changes}")
 
-  expect sign.plates.map(plate => service_of(plans, plate)) == [named.first, named.second]
+  expect services == [named.first, named.second] and sign.has_arrow
 }
 
 // Every dot at a suggested change is highlighted, and nothing else on the strip is.
@@ -146,7 +155,9 @@ fn check_key(plans: [Plan], wording: Wording, drawing: [Element], signs: [Sign])
     expected.push((:bare_line, wording.say(:passes)))
   }
 
-  if not in_notes.is_empty() { expected.push((:highlighted_dot, wording.say(:change_here))) }
+  if signs.any(sign => sign.has_arrow) {
+    expected.push((:highlighted_dot, wording.say(:change_here)))
+  }
 
   expect reading.key_entries(drawing) == expected
   expect drawing.count(element => element.is_a("key")) == expected.sum(entry => entry.1.size)
@@ -168,6 +179,9 @@ fn check_nothing_is_covered(drawing: [Element]) {
     expect not texts[..at].any(other => other.touches(text))
     expect not shapes.any(shape => shape.touches(text))
   }
+
+  badges = symbols.filter(symbol => symbol.is_a("badge")).map(badge => badge.bounds())
+  for at, badge in badges { expect not badges[..at].any(other => other.touches(badge)) }
 
   squared = lanes.map(lane => lane.pieces(is_squared: true))
   for at, lane in squared {
@@ -232,7 +246,11 @@ fn check_every_poster(plans: [Plan], wording: Wording) {
     signs = reading.signs(drawing)
     check_header(plans, wording, origin, drawing)
     check_lines(plans, origin, drawing, signs)
-    for sign in signs { check_note(plans, wording, origin, sign) }
+    passed = reading.lines(drawing, signs).flat_map(line => line.passed)
+    for sign in signs {
+      check_note(plans, wording, origin, sign, has_dot: passed.has((sign, true)))
+    }
+
     check_halos(wording, drawing, signs)
     check_key(plans, wording, drawing, signs)
     check_nothing_is_covered(drawing)
@@ -256,7 +274,7 @@ test "so does what they read on a busy railway" {
 test "and on a railway whose file lists little but the stops" {
   set_time_limit(120s)
   for seed in 0..40 {
-    check_every_poster(model.ring_plans(u64(seed)), model.wording_of(127 - seed))
+    check_every_poster(model.ring_plans(u64(seed)), model.wording_of(255 - seed))
   }
 }
 

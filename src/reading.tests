@@ -128,29 +128,48 @@ fn plates_in(drawing: [Element], area: Bounds) -> List<Plate> {
   })
 }
 
-// A station as it's shown: where its rule is, its two names, and its note's plates and words.
-pub data Sign { rule: Bounds, names: List<Text>, plates: List<Plate>, note: List<Text> }
+// A station as it's shown: where its rule is, its two names, and its note's plates, arrow and
+// words.
+pub data Sign {
+  rule: Bounds,
+  names: List<Text>,
+  is_bold: Bool,
+  plates: List<Plate>,
+  has_arrow: Bool,
+  note: List<Text>,
+}
 
 pub fn signs(drawing: [Element]) -> List<Sign> {
   drawing.filter(element => element.is_a("rule")).map(element => {
     rule = element.bounds()
-    names = words_in(drawing, "station", around(rule.right, rule.top, rule.right, rule.top, 20))
+    names = texts_in(drawing, "station", around(rule.right, rule.top, rule.right, rule.top, 20))
     area = note_area(drawing, rule)
-    check_arrow(drawing, area)
-    Sign { rule, names, plates: plates_in(drawing, area), note: words_in(drawing, "note", area) }
+    Sign {
+      rule,
+      names: names.map(name => name.words()),
+      is_bold: names[0].get("font-weight") == "bold",
+      plates: plates_in(drawing, area),
+      has_arrow: has_arrow(drawing, area),
+      note: words_in(drawing, "note", area),
+    }
   })
 }
 
-// A note's badges have an arrow between them, whose head is at its right end.
-fn check_arrow(drawing: [Element], area: Bounds) {
-  [first, second] = texts_in(drawing, "code", area) else return
-  gap = Bounds { ..area, left: first.int("x"), right: second.int("x") }
-  expect drawing.filter(element => element.is_a("arrow")).any(arrow => {
+// Whether a note has an arrow. It has to be between just two badges, with its head at its right
+// end.
+fn has_arrow(drawing: [Element], area: Bounds) -> Bool {
+  for arrow in drawing.filter(element => element.is_a("arrow")) {
     ["M", x, y, "h", shaft, "m", _, _, "l", barb, ..] =
-      arrow.get("d").words().list() else return false
-    tail = around(number(x), number(y), number(x), number(y), 0)
-    gap.holds(tail) and number(shaft) > 0 and number(barb) > 0
-  })
+      arrow.get("d").words().list() else panic("{arrow.source} isn't an arrow")
+    if not area.holds(around(number(x), number(y), number(x), number(y), 0)) { continue }
+
+    [first, second] = texts_in(drawing, "code", area) else panic("an arrow needs two badges")
+    expect first.int("x") <= number(x) <= second.int("x")
+    expect number(shaft) > 0 and number(barb) > 0
+    return true
+  }
+
+  false
 }
 
 // A note begins right under the names, with a badge or with its words. The area reaches to where

@@ -86,6 +86,18 @@ pub fn Strip.new(runs: [Run], origin: StationId) -> Strip {
   Strip { places: tree.places, lanes }
 }
 
+// The places where some lane has a dot.
+pub fn Strip.dotted_places(self) -> Set<Size> {
+  var dotted = Set<Size>()
+  for lane in @lanes {
+    for mark in lane.marks {
+      if mark.has_dot { dotted.add(mark.place) }
+    }
+  }
+
+  dotted
+}
+
 type Tree { places: List<Place>, positions: Map<Place, Size> }
   claim every place, at in @positions { at < @places.size and @places[at] == place }
   claim every at, place in @places { @positions.get(place) == at }
