@@ -53,8 +53,11 @@ Proved, for every railway:
   a dot just where the train stops, and its own service's code and color.
 - **Nothing is left out.** A service has a dot at another station just if it takes a traveler there
   from here. Lines that have come the same way are merged, and every station shown is on a line.
-- **Labels.** Each has both names of its own station. It has a note just when no train goes there
-  directly, unless it's this station.
+- **Labels.** Each has both names of its own station. It has either a dot beside it or a note, and
+  never both, unless it's this station, which never has a note.
+- **Direct trains.** If any train goes there directly, the note is "Direct train" and never a change.
+  It has the badges of just the services that do, once each and in the file's order, and each of
+  those has a line with a dot at that station.
 - **Changes.** The first badge's service goes from here to the station that the note names, and has
   a dot there. The second's goes from there to the destination. No other single change passes fewer
   stations, or as many with fewer stops. "No direct train" is only said when no single change works.
@@ -74,11 +77,12 @@ Only tested:
 - The wording of the title, the notes and the key's symbols, and putting a station's names into the
   `change-at` phrase.
 - The picture. The tests read generated posters back from their SVG, by what's drawn where, and
-  compare the dots, the order, the colors, the names, the best changes, the highlights and the key
-  with a plain model. Those railways have seven stations and up to six services, with stations left
-  for the program to find, and colors and phrases of their own. The tests also check that no text or
-  dot is covered, that each text, line, dot and badge stands out whatever the service's color, and
-  that no lines cross. Which way is the trunk has only a few examples.
+  compare the dots, the order, the colors, the names and which are bold, the direct trains, the best
+  changes, the highlights and the key with a plain model. Those railways have seven stations and up
+  to six services, with stations left for the program to find, and colors and phrases of their own.
+  The tests also check that no text or dot is covered, that each text, line, dot and badge stands
+  out whatever the service's color, and that no lines cross. Which way is the trunk has only a few
+  examples.
 - That names fit. They're never cut or wrapped, but the room for them is a generous estimate, since
   the viewer picks the font. Tests in Chromium measure some awkward posters, and each character of
   Liberation Sans and DejaVu Sans that a service's code may hold. Other fonts, such as those for

@@ -129,6 +129,14 @@ pub fn Planner.advise(self, destination: StationId) -> Advice {
 
 // The services that go there without a change, once each and in the file's order.
 pub fn Planner.direct_services(self, destination: StationId) -> List<ServiceId> {
+  claim every id: ServiceId {
+    result.has(id) == any ride: Ride {
+      goes(@runs, ride, @origin, destination) and @runs[ride.run].service == id
+    }
+  }
+
+  claim every at in 1..result.size { Int(result[at - 1]) < Int(result[at]) }
+
   rides = rides_from(@runs, @origin).filter(ride => ride.end(@runs) == destination)
   Set.of(rides.map(ride => ride.service(@runs))).keys().sorted()
 }

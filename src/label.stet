@@ -2,8 +2,8 @@
 import markup
 import ./changes { Planner }
 import ./layout { Extent, Point }
-import ./network { Names, Network, StationId, carries, has_direct_train }
-import ./runs { are_runs_of, rides_are_journeys }
+import ./network { Names, Network, ServiceId, StationId, carries, has_direct_train }
+import ./runs { are_runs_of, offer_has_ride, rides_are_journeys }
 import ./style { Badge, NameStyle, ink, is_true_badge, soft_ink }
 import ./svg { Font }
 
@@ -45,15 +45,28 @@ spec fn works(transfer: Transfer, railway: Network, from: StationId, to: Station
     and carries(railway.services[transfer.second.service], transfer.station, to)
 }
 
-// Whether the advice is a direct train just when there is one, and otherwise a working change if
-// any exists.
+// Whether the badges are those of just the services that go direct, once each, in the file's order.
+spec fn are_direct(badges: [Badge], railway: Network, from: StationId, to: StationId) -> Bool {
+  are_true = every badge in badges { is_true_badge(badge, railway) }
+  are_in_order = every at in 1..badges.size {
+    Int(badges[at - 1].service) < Int(badges[at].service)
+  }
+
+  are_true and are_in_order and every id, service in railway.services {
+    carries(service, from, to) == any badge in badges { Int(badge.service) == id }
+  }
+}
+
+// Whether the advice is the direct trains if there are any, or else a working change if any exists.
 pub spec fn is_good_advice(
   journey: Journey,
   railway: Network,
   from: StationId,
   to: StationId,
 ) -> Bool {
-  if has_direct_train(railway, from, to) { return journey is :direct(_) }
+  if has_direct_train(railway, from, to) {
+    return journey is :direct(badges) and are_direct(badges, railway, from, to)
+  }
 
   match journey {
     :direct(_) => false
@@ -102,9 +115,11 @@ pub fn Label.new(railway: Network, planner: Planner, station: StationId, has_dot
 }
 
 fn note_for(railway: Network, planner: Planner, destination: StationId) -> Note {
+  proved require are_runs_of(planner.runs, railway)
+
   match planner.advise(destination) {
     :direct => {
-      badges = planner.direct_services(destination).map(service => Badge(railway, service))
+      badges = direct_badges(railway, planner, destination)
       Note { journey: :direct(badges), words: railway.phrases.say(:direct) }
     }
     :no_single_change => Note { journey: :no_single_change, words: railway.phrases.say(:no_direct) }
@@ -116,6 +131,23 @@ fn note_for(railway: Network, planner: Planner, destination: StationId) -> Note 
       Note { journey: :change(Transfer { first, second, station }), words }
     }
   }
+}
+
+fn direct_badges(railway: Network, planner: Planner, destination: StationId) -> List<Badge> {
+  proved require are_runs_of(planner.runs, railway)
+  claim are_direct(result, railway, planner.origin, destination)
+
+  services = planner.direct_services(destination)
+  proof rides_are_journeys(railway, planner.runs)
+  prove every id, service in railway.services {
+    carries(service, planner.origin, destination) == services.has(ServiceId(id))
+  } by {
+    if carries(service, planner.origin, destination) {
+      offer_has_ride(railway, planner.runs, id, planner.origin, destination)
+    }
+  }
+
+  services.map(service => Badge(railway, service))
 }
 
 pub fn Label.transfer(self) -> Transfer? {

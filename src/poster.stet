@@ -7,7 +7,7 @@ import ./label { Label, Note, is_good_advice }
 import ./layout { Layout, Point, Turn }
 import ./network { Names, Network, StationId, carries, has_direct_train }
 import ./runs { Run, are_runs_of, offer_has_ride }
-import ./strip { Strip, dot_is_offered, has_dot_at, is_true_lane }
+import ./strip { Strip, dot_is_offered, dotted_is_direct, has_dot_at, is_dotted, is_true_lane }
 import ./style { Badge, NameStyle, ink, is_true_badge, rule_color, white, yellow }
 import ./svg { Area, Font }
 
@@ -111,6 +111,15 @@ fn Poster.new(railway: Network, runs: [Run], origin: StationId) -> Poster {
       some(note) => is_good_advice(note.journey, railway, origin, place.station)
       none => place.station == origin or has_direct_train(railway, origin, place.station)
     }
+  } by {
+    if is_dotted(result.strip, at) and place.station != origin {
+      dotted_is_direct(railway, runs, result.strip, origin, at)
+    }
+  }
+
+  // Every station but this one has either a dot or a note, and never both. This one has no note.
+  claim every at, place in result.strip.places {
+    (result.labels[at].note is none) == (is_dotted(result.strip, at) or place.station == origin)
   }
 
   // A traveler who is told to change can find the change: it's a dot on the first train's line.
@@ -120,7 +129,14 @@ fn Poster.new(railway: Network, runs: [Run], origin: StationId) -> Poster {
     }
   }
 
-  // The key explains every badge.
+  // One who is pointed to a direct train can find it: a line with that badge has the station's dot.
+  claim every at, place in result.strip.places {
+    if result.labels[at].note is some(Note { journey: :direct(badges), .. }) {
+      every badge in badges { shows_stop(result, Int(badge.service), place.station) }
+    }
+  }
+
+  // The key explains every badge. A direct train's is one of the lines'.
   claim every badge in result.badges { explains(result.key, railway, badge.service) }
   claim every label in result.labels {
     if label.note is some(Note { journey: :change(transfer), .. }) {

@@ -1,7 +1,7 @@
 // Merges the onward routes from one station into a tree.
 part proofs/strip
 
-import ./network { Network, StationId, Visit, carries }
+import ./network { Network, StationId, Visit, carries, has_direct_train }
 import ./runs { Ride, Run, are_runs_of, departures, goes, leaves, ride_is_offered, stops_at }
 
 // A station's position on a strip. A station that's reached in two ways has two places. The first
@@ -37,6 +37,11 @@ pub spec fn has_dot_at(places: [Place], lane: Lane, station: StationId) -> Bool 
   any at in 1..lane.marks.size {
     lane.marks[at].has_dot and places.get(lane.marks[at].place)?.station == station
   }
+}
+
+// Whether any lane has a dot at a place.
+pub spec fn is_dotted(strip: Strip, place: Size) -> Bool {
+  any lane in strip.lanes { lane.marks.has(Mark { place, has_dot: true }) }
 }
 
 // Whether a lane is a true picture of a train that leaves the origin.
@@ -88,6 +93,8 @@ pub fn Strip.new(runs: [Run], origin: StationId) -> Strip {
 
 // The places where some lane has a dot.
 pub fn Strip.dotted_places(self) -> Set<Size> {
+  claim every place: Size { result.has(place) == is_dotted(self, place) }
+
   var dotted = Set<Size>()
   for lane in @lanes {
     for mark in lane.marks {

@@ -32,3 +32,20 @@ pub proof fn dot_is_offered(
   ) else return
   ride_is_offered(railway, runs, Ride { run, board, alight: at }, origin, station)
 }
+
+// So a direct train goes to any place that has a dot.
+pub proof fn dotted_is_direct(
+  railway: Network,
+  runs: [Run],
+  strip: Strip,
+  origin: StationId,
+  place: Size,
+) {
+  require are_runs_of(runs, railway),
+    every lane in strip.lanes { is_true_lane(strip.places, lane, runs, origin) }
+  require is_dotted(strip, place), place < strip.places.size, strip.places[place].station != origin
+  claim has_direct_train(railway, origin, strip.places[place].station)
+
+  lane = strip.lanes.first_where(lane => lane.marks.has(Mark { place, has_dot: true })) else return
+  dot_is_offered(railway, runs, strip.places, lane, origin, strip.places[place].station)
+}
