@@ -174,3 +174,22 @@ test "it points to the same train, if that turns back and stops there" with scen
     expect lines_from_a(file) == ["T: Bryn T Direct train, Cwm •, Bryn •"]
   })
 }
+
+test "a train that turns back has one line, whichever end its stops are listed from"
+    with scenarios {
+  file = """
+    station A Canol | Central
+    station B Bryn | Hill
+    station C Cwm | Valley
+    station D Dôl | Meadow
+    track A B C D
+    service T Tro | Turnback
+
+    """
+
+  with_tool(() => {
+    for stops in ["B A B C D", "D C B A B"] {
+      expect lines_from_a("{file}stops {stops}\n") == ["T: Bryn •, Cwm •, Dôl •"]
+    }
+  })
+}
