@@ -77,7 +77,6 @@ fn check_lines(plans: [Plan], origin: Int, drawing: [Element], signs: [Sign]) {
     service = service_of(plans, line.plates[0])
     trip: List<Call> = line.passed.map(((sign, has_dot)) => (station_of(sign), has_dot))
     expect plans[service].trips_from(origin).has(trip)
-    expect not drawn.has((service, trip))
     drawn.push((service, trip))
     expect line.color == model.color_of(plans, service)
     expect line.dot_colors == List.filled(1 + trip.count(call => call.1), line.color)
@@ -89,9 +88,11 @@ fn check_lines(plans: [Plan], origin: Int, drawing: [Element], signs: [Sign]) {
   expect drawing.count(element => element.is_a("dot")) == dot_count
   expect signs.size == ways.size
 
+  // Every trip is on a line, and every line shows something that no other of its service does.
   for service, plan in plans {
     for trip in plan.trips_from(origin) {
-      expect drawn.any(line => line.0 == service and line.1.first_items(trip.size) == trip)
+      showing = drawn.count(line => line.0 == service and line.1.first_items(trip.size) == trip)
+      expect if drawn.has((service, trip)) { showing == 1 } else { showing >= 1 }
     }
   }
 }

@@ -131,7 +131,7 @@ pub fn departures(runs: [Run], origin: StationId) -> List<Ride> {
     }
   }
 
-  // No train and no stop is left out, and nothing is listed twice.
+  // No train and no stop is left out, and no ride is just the start of another.
   claim every ride: Ride {
     if leaves(runs, ride, origin) and not comes_back(runs, ride) {
       any listed in result { includes(runs, listed, ride) }
@@ -139,7 +139,7 @@ pub fn departures(runs: [Run], origin: StationId) -> List<Ride> {
   }
 
   claim every at, ride in result {
-    every earlier in result[..at] { not includes(runs, earlier, ride) }
+    every other_at, other in result { other_at == at or not includes(runs, other, ride) }
   }
 
   // So they reach every station that a train from here does, on the same service.
