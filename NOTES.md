@@ -35,8 +35,8 @@
 - Routes that part don't join again, so a station that's reached in two ways is on both branches.
 - A train that comes back to call here again is drawn as far as its last stop before that. So a
   circle's poster leaves out any station that's run through between that stop and here.
-- A service that leaves twice in the same direction gets one line if its first trip covers the
-  second, and otherwise two.
+- A line is left out if another of its service passes the same stations and makes the same stops all
+  the way to its end, whichever train comes first. Of two that are the same, one is drawn.
 - Both names are printed even if they're the same. A name can't be blank or all invisible characters,
   or hold a | or a control character.
 - A name or a phrase is set in the direction of its first letter, and a name inside a phrase keeps

@@ -50,7 +50,8 @@ Proved, for every railway:
   runs forward, and backward too unless it's one-way.
 - **Lines.** Each starts where its train stops at this station, and goes down the tree through that
   train's next stations in order, as far as its last stop before it ends or calls here again. It has
-  a dot just where the train stops, and its own service's code and color.
+  a dot just where the train stops, and its own service's code and color. No line just repeats
+  another of its service, or the start of one.
 - **Nothing is left out.** A service has a dot at another station just if it takes a traveler there
   from here. Lines that have come the same way are merged, and every station shown is on a line.
 - **Labels.** Each has both names of its own station. It has either a dot beside it or a note, and

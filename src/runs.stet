@@ -55,6 +55,13 @@ pub spec fn includes(runs: [Run], longer: Ride, shorter: Ride) -> Bool {
     }
 }
 
+// Whether no ride is the same as another in the list, or the start of one.
+spec fn each_adds_something(runs: [Run], rides: [Ride]) -> Bool {
+  every at, ride in rides {
+    every other_at, other in rides { other_at == at or not includes(runs, other, ride) }
+  }
+}
+
 // Whether a train follows the service's route from end to end, or twice around a circle.
 spec fn goes_forward(visits: [Visit], service: Service) -> Bool {
   lap = service.route.size - 1
@@ -119,7 +126,7 @@ fn whole_trip(service: Service) -> List<Visit> {
 }
 
 // Returns the longest useful ride on each train that leaves `origin`. A ride that adds nothing
-// to an earlier one of its service, such as a circle's second lap, is left out.
+// to another of its service, such as a circle's second lap, is left out.
 pub fn departures(runs: [Run], origin: StationId) -> List<Ride> {
   claim every ride in result { leaves(runs, ride, origin) and not comes_back(runs, ride) }
 
@@ -138,9 +145,7 @@ pub fn departures(runs: [Run], origin: StationId) -> List<Ride> {
     }
   }
 
-  claim every at, ride in result {
-    every other_at, other in result { other_at == at or not includes(runs, other, ride) }
-  }
+  claim each_adds_something(runs, result)
 
   // So they reach every station that a train from here does, on the same service.
   claim every ride: Ride {
@@ -176,11 +181,37 @@ pub fn departures(runs: [Run], origin: StationId) -> List<Ride> {
         }
       }
 
-      if not rides.any(earlier => covers(runs, earlier, ride)) { rides.push(ride) }
+      keep_longest(runs, edit rides, ride)
     }
   }
 
   rides
+}
+
+// Adds a ride unless one in the list covers it, and drops those that it covers.
+fn keep_longest(runs: [Run], edit rides: List<Ride>, ride: Ride) {
+  proved require is_ride(runs, ride) and every listed in rides { is_ride(runs, listed) }
+  proved require each_adds_something(runs, rides)
+  claim each_adds_something(runs, rides)
+  claim every listed in rides { listed == ride or (old rides).has(listed) }
+  claim every part: Ride {
+    if includes(runs, ride, part) or any earlier in old rides { includes(runs, earlier, part) } {
+      any listed in rides { includes(runs, listed, part) }
+    }
+  }
+
+  if rides.any(earlier => covers(runs, earlier, ride)) { return }
+
+  var kept = List<Ride>()
+  for at, earlier in rides {
+    invariant each_adds_something(runs, kept)
+    invariant every other in kept { rides[..at].has(other) and not includes(runs, ride, other) }
+    invariant every other in rides[..at] { kept.has(other) or includes(runs, ride, other) }
+
+    if not covers(runs, ride, earlier) { kept.push(earlier) }
+  }
+
+  rides = kept + [ride]
 }
 
 // Finds a train's last stop after `board`, before it ends or calls at the same station again.
