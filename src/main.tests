@@ -92,6 +92,16 @@ test "each kind of failure has its message and exit code" with scenarios {
   })
 }
 
+test "a file with no stations is refused" with scenarios {
+  with_tool(() => {
+    write_file("rail.txt", "# Exported from the timetable.\n\nphrase title Trenau | Trains\n")
+    for options in ["--out posters", "--station A"] {
+      expect run_command("rail.txt {options}")
+        == CommandResult { exit_code: 1, stderr: "strips: the network file has no stations\n" }
+    }
+  })
+}
+
 test "a reader that goes away ends the tool with 141" with scenarios {
   with_tool(() => {
     process = start_command("line -s A")
