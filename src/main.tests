@@ -1,5 +1,7 @@
 // These tests run the real main on a simulated machine.
-import server/scenarios { CommandResult, read_file, run_command, start_command, write_file }
+import server/scenarios {
+  CommandResult, main_host, read_file, run_command, start_command, write_file,
+}
 import ./reading
 
 const line = """
@@ -99,6 +101,34 @@ test "a file with no stations is refused" with scenarios {
       expect run_command("rail.txt {options}")
         == CommandResult { exit_code: 1, stderr: "strips: the network file has no stations\n" }
     }
+  })
+}
+
+// A service with no stops is a mistake that's only found once the whole file has been read.
+table FileLine | text: Str {
+  blank        | " \r"
+  comment      | "# station B b | b"
+  phrase       | "phrase title a | b"
+  station      | "station A a | b"
+  service      | "service X a | b"
+  nonsense     | "oops"
+}
+
+test "a run either saves a poster, or says why not and makes no folder" (kinds: List<FileLine>)
+    with scenarios {
+  lines = Set.of(kinds).keys()
+  with_tool(() => {
+    write_file("rail.txt", lines.map(kind => kind.text).join("\n"))
+    ended = run_command("rail.txt --out posters {each("", "--station A")}")
+    if (lines.find(:nonsense) else lines.find(:service)) is some(at) {
+      expect ended.exit_code == 1 and ended.stderr.starts_with("strips: line {at + 1}: ")
+    } else if lines.has(:station) {
+      expect ended == CommandResult {} and read_file("posters/A.svg") is not none
+    } else {
+      expect ended.exit_code == 1 and ended.stderr.contains("no stations")
+    }
+
+    expect main_host().edit_disk(disk => disk.folders.has("posters")) == (ended.exit_code == 0)
   })
 }
 
