@@ -1,7 +1,7 @@
 # Notes
 
 ## Open questions about the spec
-- **Should a file with no stations be refused?** It's accepted, and `--out` saves nothing.
+None.
 
 ## Rules that must always hold
 1. If a line has a dot at my station, that train stops there. If it stops there, it has a dot.
@@ -42,6 +42,8 @@
 - A name or a phrase is set in the direction of its first letter, and a name inside a phrase keeps
   its own. To set one from right to left though it begins with a Latin word, put U+200F first.
 - A line of the file may end in LF, CR LF or CR.
+- A file with no stations is refused, even with `--station`, and no folder is made. A mistake on a
+  line is reported first. A file with no services is accepted.
 - A station that no train leaves still gets a poster, which says so.
 - The palette has ten colors, which are given out in the file's order and then repeat.
 - A service's code is white, or dark where white would have a contrast of less than 3 to 1.

@@ -9,8 +9,9 @@ get there directly, or else where to change.
     tmp/main examples/valleys.txt --out tmp/posters          # saves CODE.svg for every station
     tmp/main examples/valleys.txt --station CAN > tmp/CAN.svg  # prints one
 
-It exits with 1 for a mistake in the network file, and names the line. It exits with 2 for a wrong
-command line or a file that can't be read, and with 3 if it can't write a poster.
+It exits with 1 for a mistake in the network file, and names the line, or for a file with no stations.
+It exits with 2 for a wrong command line or a file that can't be read, and with 3 if it can't write a
+poster.
 
 ## The network file
 

@@ -29,9 +29,15 @@ fn read_network(file: cli.File) -> Network {
     fail Failure { exit_code: bad_request, message: "{e}" }
   }
 
-  network_file.parse(text) catch e {
+  railway = network_file.parse(text) catch e {
     fail Failure { exit_code: bad_network, message: "line {e.line_number}: {e.message}" }
   }
+
+  if railway.stations.is_empty() {
+    fail Failure { exit_code: bad_network, message: "the network file has no stations" }
+  }
+
+  railway
 }
 
 fn chosen_stations(railway: Network, code: Text?) -> List<StationId> {

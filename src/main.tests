@@ -36,6 +36,14 @@ test "a station where no train stops has a poster that says so" with scenarios {
   })
 }
 
+test "a file with stations and no services is accepted" with scenarios {
+  with_tool(() => {
+    write_file("rail.txt", "station A Canol | Central\nstation B Bryn | Hill\ntrack A B\n")
+    expect run_command("rail.txt --out posters") == CommandResult {}
+    expect read_file("posters/A.svg") is not none and read_file("posters/B.svg") is not none
+  })
+}
+
 test "every station's poster is saved" with scenarios {
   with_tool(() => {
     expect run_command("line --out new/posters") == CommandResult {}
