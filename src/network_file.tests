@@ -119,6 +119,11 @@ test "a mistake in a service is refused with its line" {
   expect refusal("service X a | b\nstops A B") == "5: service X has no track from A to B"
 }
 
+test "a second color is refused with its line" {
+  expect refusal("track A B\nservice L Lleol | Local\ncolor #d7263d\nstops A B\ncolor #1668b8")
+    == "9: service L already has a color"
+}
+
 test "a phrase replaces the English one" {
   wording = parse("phrase no-direct Dim trên | No train").phrases
   expect wording.say(:no_direct) == Names { first: "Dim trên", second: "No train" }
