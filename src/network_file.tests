@@ -124,6 +124,31 @@ test "a second color is refused with its line" {
     == "9: service L already has a color"
 }
 
+// Each kind of line that gives something its one value, with two values that it could give.
+table Setting | start: Str     | values: [Str; 2] {
+  station     | "station E"    | ["a | b", "c | d"]
+  service     | "service Y"    | ["a | b\nstops A B", "c | d\nstops A B"]
+  phrase      | "phrase title" | ["a | b", "c | d"]
+  color       | "color"        | ["#d7263d", "#1668b8"]
+}
+
+test "nothing can be given twice, even if it's the same both times" {
+  setting = each(Setting.all)
+  between = each("", "# A comment", "stops C", "one-way", "track A D", "station F a | b")
+  once = "track A B C\nservice X a | b\nstops A B\n{setting.start} {setting.values[0]}\n{between}\n"
+  expect refusal(once) == "accepted"
+
+  second_line = (stations + once).count("\n") + 1
+  expect refusal("{once}{setting.start} {setting.values[each(0, 1)]}")
+    .starts_with("{second_line}: ")
+}
+
+test "each service can have its own color" {
+  service = "a | b\nstops A B\ncolor"
+  railway = parse("{stations}track A B\nservice X {service} #d7263d\nservice Y {service} #1668b8")
+  expect railway.services[0].color == "#d7263d" and railway.services[1].color == "#1668b8"
+}
+
 test "a phrase replaces the English one" {
   wording = parse("phrase no-direct Dim trên | No train").phrases
   expect wording.say(:no_direct) == Names { first: "Dim trên", second: "No train" }
