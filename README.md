@@ -37,7 +37,7 @@ It's UTF-8 text. Indentation and blank lines don't matter, and a line that begin
 | `track CODE CODE …` | Joins each station to the next, in both directions. |
 | `service CODE NAME \| NAME` | A service, which the next four kinds of line describe. Its code is printed on its line, so a short one looks best. |
 | `stops CODE CODE …` | Its stops in order, on as many lines as you like. Between two, it takes the way past the fewest stations. To send it another way, or to settle a tie, add a station that it runs through, as `(CODE)`. |
-| `color #rrggbb` | Its color, in place of one from the palette. |
+| `color #rrggbb` | Its color, in place of one from the palette. A second `color` line is refused, even if it's the same. |
 | `one-way` | It runs only in the listed direction. Otherwise it runs both ways. |
 | `circular` | It ends where it begins, and passengers can stay on past there. |
 | `phrase KEY WORDS \| WORDS` | Translates the poster's own words, which are otherwise English. The keys are `title`, `no-trains`, `stops`, `passes`, `change-here`, `change-at`, `no-direct` and `direct`. |

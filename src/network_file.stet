@@ -122,6 +122,7 @@ fn Reader.describe_service(edit self, keyword: Str, rest: Str) {
   var draft = @drafts.pop() else fail mistake("'{keyword}' has to follow a service")
   match keyword {
     "stops" => for word in rest.words() { draft.listed.push(@visit(word)) }
+    "color" if draft.color is not none => fail mistake("service {draft.code} already has a color")
     "color" => draft.color = Color.of(rest) else fail mistake("expected a color such as #d7263d")
     _ if not rest.is_empty() => fail mistake("'{keyword}' has to be alone on its line")
     "one-way" => draft.is_one_way = true
