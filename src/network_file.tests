@@ -101,6 +101,11 @@ test "a name is blank just if nothing in it can be seen" {
   expect parse("station E {name} | 1").stations[0].names == Names { first: name, second: "1" }
 }
 
+test "a service's code can't be a zero-width space" {
+  expect refusal("track A B\nservice \u{200b} Lleol | Local\nstops A B")
+    == "6: a service's code is blank"
+}
+
 test "a mistake in a service is refused with its line" {
   service = "track A B D C A\nservice X a | b\n"
   expect refusal("stops A B") == "5: 'stops' has to follow a service"
