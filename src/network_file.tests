@@ -106,6 +106,36 @@ test "a service's code can't be a zero-width space" {
     == "6: a service's code is blank"
 }
 
+test "no word of a file can be made of characters that can't be seen" {
+  lines = [
+    "phrase title a | b",
+    "station E a | b",
+    "track A B",
+    "service X a | b",
+    "stops A B",
+    "color #d7263d",
+  ]
+
+  expect refusal(lines.join("\n")) == "accepted"
+
+  // The first of the invisible characters is a space, which would leave no word at all.
+  unseen = each(invisible[1..]) + each("", each(invisible[1..]))
+  for at, line in lines {
+    for word in line.words() {
+      var changed = lines.map(unchanged => "{unchanged}")
+      changed[at] =
+        line.words().map(other => if other == word { "{unseen}" } else { "{other}" }).join(" ")
+      expect refusal(changed.join("\n")).starts_with("{5 + at}: ")
+    }
+  }
+}
+
+test "a code keeps its invisible characters, if something in it can be seen" {
+  unseen = each(invisible[1..])
+  code = "{unseen}X{unseen}"
+  expect parse("{stations}track A B\nservice {code} a | b\nstops A B").services[0].code == code
+}
+
 test "a mistake in a service is refused with its line" {
   service = "track A B D C A\nservice X a | b\n"
   expect refusal("stops A B") == "5: 'stops' has to follow a service"
