@@ -114,6 +114,7 @@ fn Reader.add_phrase(edit self, text: Str) {
 fn Reader.add_service(edit self, text: Str, line_number: Int) {
   (code, names) = split_word(text)
   check_printable(code)
+  if looks_blank(code) { fail mistake("a service's code is blank") }
   if @drafts.any(draft => draft.code == code) { fail mistake("there's already a service {code}") }
   @drafts.push(ServiceDraft { line_number, code, names: parse_names(names) })
 }
@@ -193,8 +194,8 @@ fn parse_names(text: Str) -> Names {
   Names { first, second }
 }
 
-fn looks_blank(name: Str) -> Bool {
-  name.chars.all(char => char.is_space() or unicode.is_default_ignorable(char))
+fn looks_blank(text: Str) -> Bool {
+  text.chars.all(char => char.is_space() or unicode.is_default_ignorable(char))
 }
 
 // Refuses what an SVG can't hold or show, since a name with one of these wouldn't be printed whole.
