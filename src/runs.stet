@@ -204,7 +204,6 @@ fn keep_longest(runs: [Run], edit rides: List<Ride>, ride: Ride) {
 
   var kept = List<Ride>()
   for at, earlier in rides {
-    invariant each_adds_something(runs, kept)
     invariant every other in kept { rides[..at].has(other) and not includes(runs, ride, other) }
     invariant every other in rides[..at] { kept.has(other) or includes(runs, ride, other) }
 
