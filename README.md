@@ -57,9 +57,9 @@ Proved, for every railway:
   from here. Lines that have come the same way are merged, and every station shown is on a line.
 - **Labels.** Each has both names of its own station. It has either a dot beside it or a note, and
   never both, unless it's this station, which never has a note.
-- **Direct trains.** If any train goes there directly, the note is "Direct train" and never a change.
-  It has the badges of just the services that do, once each and in the file's order, and each of
-  those has a line with a dot at that station.
+- **Direct trains.** A note is "Direct train" just when some train goes there directly, so it's never
+  a change then. It has the badges of just the services that do, once each and in the file's order,
+  and each of those has a line with a dot at that station.
 - **Changes.** The first badge's service goes from here to the station that the note names, and has
   a dot there. The second's goes from there to the destination. No other single change passes fewer
   stations, or as many with fewer stops. "No direct train" is only said when no single change works.
@@ -73,7 +73,7 @@ Checked at run time: a color is #rrggbb, a route has at least two stations, and 
 where it begins.
 
 Only tested:
-- Reading the file.
+- Reading the file, and what's refused in it.
 - That the way between two stops is the shortest, and is refused only for a tie or a missing track.
 - Which of two equally good changes is chosen.
 - The wording of the title, the notes and the key's symbols, and putting a station's names into the
