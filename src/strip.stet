@@ -67,11 +67,11 @@ pub fn Strip.new(runs: [Run], origin: StationId) -> Strip {
       }
     }
   } by {
-    prove every lane in result.lanes {
-      has_dot_at(result.places, lane, station)
-        == stops_at(runs, lane.ride, runs[lane.ride.run].service, station)
-    } by {
-      dots_are_stops(result.places, lane, runs, origin, station)
+    // The lane is the one for the departure that stops there.
+    service = runs[ride.run].service
+    if departures(runs, origin).find_where(listed => stops_at(runs, listed, service, station))
+        is some(at) {
+      dots_are_stops(result.places, result.lanes[at], runs, origin, station)
     }
   }
 
