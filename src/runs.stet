@@ -204,7 +204,10 @@ fn keep_longest(runs: [Run], edit rides: List<Ride>, ride: Ride) {
 
   var kept = List<Ride>()
   for at, earlier in rides {
+    // So far, it has kept only rides that the new one doesn't cover.
     invariant every other in kept { rides[..at].has(other) and not includes(runs, ride, other) }
+
+    // None of the others is lost.
     invariant every other in rides[..at] { kept.has(other) or includes(runs, ride, other) }
 
     if not covers(runs, ride, earlier) { kept.push(earlier) }
