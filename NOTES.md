@@ -7,13 +7,14 @@ None.
 1. If a line has a dot at my station, that train stops there. If it stops there, it has a dot.
 2. Reading down a line, I meet the stations in the order that the train does, and none from before
    I got on.
-3. I'm never told to change if a direct train would take me there.
-4. A suggested change works: the first train takes me from here to the change, and the second calls
-   there and then at my destination.
+3. I'm never given a journey if one with fewer changes, or a direct train, would take me there.
+4. A suggested journey works: each train calls where I board it, and later where I leave it.
 5. Both names of every station are printed whole, with nothing over them and nothing off the edge.
 6. Every station on a strip, other than the one I'm at, has either a dot beside it or a note, and
    never both.
 7. A "Direct train" note shows just the services that take me there without a change.
+8. With `--changes N`, every other destination that I can reach with at most N changes is on my
+   poster: on the strip or once in the list, never both.
 
 ## Other rules
 - One poster shows every direction. What's "behind" is the part of each train's trip before it calls
@@ -25,11 +26,26 @@ None.
   Its note has the badge of each service that goes there directly, once each and in the file's
   order, and then "Direct train". There's no arrow and no highlight.
 - The poster's own station never gets a note, and stays in bold where a train runs back through it.
-- Only journeys with one change are suggested. A skipped station that needs more, or can't be
-  reached, says "No direct train".
-- The best change is the one that travels past the fewest stations, then the one with the fewest
-  stops, and then the first found in the file's order, going by the second train before the first.
-  It may be beyond the destination.
+- A journey has up to N changes with `--changes N`, and one without it. A skipped station that needs
+  more, or can't be reached, says "No direct train".
+- The best journey has the fewest changes, then travels past the fewest stations, and then makes the
+  fewest stops. A change may be beyond the destination.
+- A tie is settled from the last train back. That train is the first in the file's order, with a
+  service's listed direction before its reverse. On it, the journey that gets off earliest in its
+  trip wins, and then the one that gets on earliest. The way to that change is the best journey
+  there, by the same rules.
+- A journey's note has its badges in a row, with arrows between. To their right is the `change-at`
+  phrase for each change, one below another.
+- The first change of every printed journey is highlighted on the strip, and later changes aren't.
+  The key names just the services whose badges are printed.
+- With `--changes`, the list between the strip and the key has each destination that can be reached,
+  other than this station and those printed on the strip. Each is set as a skipped station is. An
+  empty list has no heading, and takes no room.
+- The list has as many columns as fit the poster, all as wide as its widest entry, and is read
+  downward. The entries are shared out evenly, and the columns on the left take any that are over.
+  The poster is widened only if one entry or the heading needs it.
+- `destinations` lines choose the list's stations and their order. They don't limit the strip's
+  notes, or where a passenger may change. A mistake in one is refused even without `--changes`.
 - The trunk is the way that the most trains take, and then the longest. Each direction out of the
   station hangs from the header separately.
 - Routes that part don't join again, so a station that's reached in two ways is on both branches.
