@@ -241,3 +241,22 @@ test "a train that turns back has one line, whichever end its stops are listed f
     }
   })
 }
+
+test "a repeated destination is refused, even without --changes" with scenarios {
+  file = """
+    station A Aber | Rivermouth
+    station B Bryn | Hill
+    station C Cwm | Valley
+    track A B C
+    service L Lleol | Local
+      stops A B C
+    destinations C B
+    destinations C
+    """
+
+  with_tool(() => {
+    write_file("railway.txt", file)
+    expect run_command("railway.txt --out posters")
+      == CommandResult { exit_code: 1, stderr: "strips: line 8: C is already a destination\n" }
+  })
+}

@@ -24,7 +24,12 @@ pub data Service {
   is_circular: Bool,
 } where route.size >= 2 and (not is_circular or route[0] == route[route.size - 1])
 
-pub data Network { stations: List<Station>, services: List<Service>, phrases: Phrases }
+pub data Network {
+  stations: List<Station>,
+  services: List<Service>,
+  destinations: Set<StationId>,  // The stations that a poster may list, in the order to list them.
+  phrases: Phrases,
+}
 
 // Whether a traveler can get on a service at one station and off at another, by its list of stops
 // alone.

@@ -25,6 +25,7 @@ type Reader {
   station_ids: Map<Text, StationId> = Map(),  // The keys are codes in lower case.
   tracks: Tracks = Tracks(),
   drafts: List<ServiceDraft> = [],
+  destinations: Set<StationId> = Set(),
   phrases: Phrases = Phrases {},
 }
 
@@ -45,7 +46,13 @@ pub fn parse(text: Str) -> Network {
     })
   }
 
-  Network { stations: reader.stations, services, phrases: reader.phrases }
+  destinations = if reader.destinations.is_empty() {
+    Set.of(List.filled_by(reader.stations.size, at => StationId(at)))
+  } else {
+    reader.destinations
+  }
+
+  Network { stations: reader.stations, services, destinations, phrases: reader.phrases }
 }
 
 fn mistake(message: Str) -> Mistake { Mistake { message } }
@@ -58,6 +65,7 @@ fn Reader.read_line(edit self, line: Str, line_number: Int) {
     "station" => @add_station(rest)
     "track" => @add_track(rest)
     "service" => @add_service(rest, line_number)
+    "destinations" => @add_destinations(rest)
     "phrase" => @add_phrase(rest)
     "stops" | "color" | "one-way" | "circular" => @describe_service(keyword, rest)
     else => fail mistake("a line can't begin with '{keyword}'")
@@ -93,6 +101,15 @@ fn Reader.add_track(edit self, text: Str) {
   for at in 1..stations.size {
     if stations[at - 1] == stations[at] { fail mistake("a track can't join a station to itself") }
     @tracks.connect(stations[at - 1], stations[at])
+  }
+}
+
+fn Reader.add_destinations(edit self, text: Str) {
+  if text.is_empty() { fail mistake("'destinations' needs at least one station") }
+  for code in text.words() {
+    station = @station(code)
+    if @destinations.has(station) { fail mistake("{code} is already a destination") }
+    @destinations.add(station)
   }
 }
 

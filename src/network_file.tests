@@ -111,6 +111,7 @@ test "no word of a file can be made of characters that can't be seen" {
     "phrase title a | b",
     "station E a | b",
     "track A B",
+    "destinations A B",
     "service X a | b",
     "stops A B",
     "color #d7263d",
@@ -182,6 +183,24 @@ test "each service can have its own color" {
   service = "a | b\nstops A B\ncolor"
   railway = parse("{stations}track A B\nservice X {service} #d7263d\nservice Y {service} #1668b8")
   expect railway.services[0].color == "#d7263d" and railway.services[1].color == "#1668b8"
+}
+
+fn destinations_of(lines: Str) -> Text {
+  railway = parse(stations + lines)
+  railway.destinations.map(id => "{railway.stations[id].code}").join(" ")
+}
+
+test "every station is a destination, unless the file chooses some" {
+  expect destinations_of("station E a | b") == "A B C D E"
+  expect destinations_of("destinations D b\nstation E a | b\ndestinations\tA") == "D B A"
+}
+
+test "a mistake in the destinations is refused with its line" {
+  expect refusal("destinations") == "5: 'destinations' needs at least one station"
+  expect refusal("destinations A\ndestinations ") == "6: 'destinations' needs at least one station"
+  expect refusal("destinations A B a") == "5: a is already a destination"
+  expect refusal("destinations C B\n\ndestinations C") == "7: C is already a destination"
+  expect refusal("destinations E\nstation E a | b") == "5: there's no station E above this line"
 }
 
 test "a phrase replaces the English one" {
