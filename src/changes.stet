@@ -1,73 +1,100 @@
-// Works out how to get to a skipped station: on a direct train, or else with a change.
-import ./network { ServiceId, StationId }
+// Works out how to get to a station: on a direct train, or else with as few changes as will do.
+import ./network { Network, ServiceId, StationId }
 import ./runs { Ride, Run, arrives, goes, is_ride, leaves }
 
-pub data Change { first: Ride, second: Ride }
+pub type MaxChanges = Int where 1 <= it <= 3
 
-pub type Advice = direct | change(Change) | no_single_change
+pub type Advice = direct | change(List<Ride>) | out_of_reach
 
-// Whether the first train goes from the origin to a station where both call, and the second goes on
-// from there to the destination.
-spec fn connects(runs: [Run], first: Ride, second: Ride, from: StationId, to: StationId) -> Bool {
-  leaves(runs, first, from) and goes(runs, second, runs[first.run].visits[first.alight].station, to)
+// Whether the rides go from one station to another, each beginning where the one before it ends.
+pub spec fn connects(runs: [Run], rides: [Ride], from: StationId, to: StationId) -> Bool {
+  last = rides.last() else return from == to
+  arrives(runs, last, to)
+    and connects(runs, rides[..rides.size - 1], from, runs[last.run].visits[last.board].station)
 }
 
-spec fn distance(ride: Ride) -> Int { ride.alight - ride.board }
+spec fn distance(rides: [Ride]) -> Int { rides.sum(ride => ride.alight - ride.board) }
 
-spec fn stops(runs: [Run], ride: Ride) -> Int {
+spec fn stops_on(runs: [Run], ride: Ride) -> Int {
+  if not is_ride(runs, ride) { return 0 }
   runs[ride.run].visits[ride.board + 1..ride.alight + 1].count(visit => visit.is_stop)
 }
 
-// Whether a ride passes fewer stations than another, or as many with no more stops.
-spec fn is_as_short(runs: [Run], ride: Ride, other: Ride) -> Bool {
-  (distance(ride), stops(runs, ride)) <= (distance(other), stops(runs, other))
+spec fn stops(runs: [Run], rides: [Ride]) -> Int { rides.sum(ride => stops_on(runs, ride)) }
+
+// Whether a journey has fewer changes than another, or else passes fewer stations, or else makes no
+// more stops.
+spec fn is_as_good(runs: [Run], rides: [Ride], other: [Ride]) -> Bool {
+  (rides.size, distance(rides), stops(runs, rides))
+    <= (other.size, distance(other), stops(runs, other))
 }
 
-// The same, for a change against another pair of rides.
-spec fn is_as_good(runs: [Run], change: Change, first: Ride, second: Ride) -> Bool {
-  its_distance = distance(change.first) + distance(change.second)
-  its_stops = stops(runs, change.first) + stops(runs, change.second)
-  (its_distance, its_stops)
-    <= (distance(first) + distance(second), stops(runs, first) + stops(runs, second))
-}
+// The stations that a journey passes, and then its stops. Distance comes first so that nobody
+// doubles back without need, and stops so that they stay on the faster train as long as they can.
+type Effort = (Int, Int)
 
-// Advises travelers who start at one station. It keeps the best ride to each direct destination.
+// The best way to a station on some number of trains. With no trains, there's no last ride.
+data Arrival { effort: Effort, last_ride: Ride? }
+
+// There's an item for each station, since a Map's lookups would be much of a poster's time.
+type Round = List<Arrival?>
+
+fn arrival_at(round: Round, station: StationId) -> Arrival? { try round.get(Int(station)) }
+
+// Advises travelers who start at one station.
 pub type Planner {
   pub readonly runs: [Run],
   pub readonly origin: StationId,
-  direct: Map<StationId, Ride>,
+  pub readonly max_changes: MaxChanges,
+  rounds: List<Round>,  // Where they can be after no trains, after one, after two and so on.
 }
-  claim every station, ride in @direct { goes(@runs, ride, @origin, station) }
-  claim every ride: Ride {
-    if leaves(@runs, ride, @origin) { @direct.has(@runs[ride.run].visits[ride.alight].station) }
-  }
-  claim every station, best in @direct {
-    every ride: Ride {
-      if goes(@runs, ride, @origin, station) { is_as_short(@runs, best, ride) }
+
+pub fn Planner.new(
+  railway: Network,
+  runs: [Run],
+  origin: StationId,
+  max_changes: MaxChanges,
+) -> Planner {
+  claim result.runs == runs and result.origin == origin and result.max_changes == max_changes
+
+  var start: Round = List.filled(railway.stations.size, none)
+  start[Int(origin)] = Arrival { effort: (0, 0), last_ride: none }
+  var rounds: List<Round> = [start]
+  for trains in 0..max_changes + 1 { rounds.push(next_round(runs, rounds[trains])) }
+
+  Planner { runs, origin, max_changes, rounds }
+}
+
+// Finds the best way to each station with one more train. A tie goes to the first that's found.
+fn next_round(runs: [Run], before: Round) -> Round {
+  var after: Round = List.filled(before.size, none)
+  for index in 0..runs.size { follow_run(runs, index, before, edit after) }
+
+  after
+}
+
+// Of the travelers who could be on a train, the one who has come the shortest way.
+data Rider { board: Size, effort: Effort }
+
+fn follow_run(runs: [Run], run: Size, before: Round, edit after: Round) {
+  var aboard: Rider? = none
+  for at, visit in runs[run].visits {
+    if edit aboard is some(rider) {
+      rider.effort = (rider.effort.0 + 1, rider.effort.1 + Int(visit.is_stop))
+    }
+
+    if not visit.is_stop { continue }
+    if aboard is some(rider)
+        and not (arrival_at(after, visit.station) is some(best) and best.effort <= rider.effort) {
+      last_ride = Ride { run, board: rider.board, alight: at }
+      after[Int(visit.station)] = Arrival { effort: rider.effort, last_ride }
+    }
+
+    if arrival_at(before, visit.station) is some(waiting)
+        and not (aboard is some(rider) and rider.effort <= waiting.effort) {
+      aboard = Rider { board: at, effort: waiting.effort }
     }
   }
-
-pub fn Planner.new(runs: [Run], origin: StationId) -> Planner {
-  claim result.runs == runs and result.origin == origin
-
-  var direct = Map<StationId, Ride>()
-  rides = rides_from(runs, origin)
-  for at, ride in rides {
-    invariant every station, best in direct { goes(runs, best, origin, station) }
-    invariant every done in rides[..at] {
-      direct.get(runs[done.run].visits[done.alight].station) is some(best)
-        and is_as_short(runs, best, done)
-    }
-
-    station = ride.end(runs)
-    if direct.get(station) is some(best) and effort(runs, [best]) <= effort(runs, [ride]) {
-      continue
-    }
-
-    direct[station] = ride
-  }
-
-  Planner { runs, origin, direct }
 }
 
 pub fn Planner.advise(self, destination: StationId) -> Advice {
@@ -80,51 +107,34 @@ pub fn Planner.advise(self, destination: StationId) -> Advice {
     any ride: Ride { goes(@runs, ride, @origin, destination) }
   }
 
-  // A suggested change works, and one is suggested whenever one would.
-  claim if result is :change(change) {
-    connects(@runs, change.first, change.second, @origin, destination)
+  // A suggested journey works, and one is suggested whenever one would.
+  claim if result is :change(rides) {
+    2 <= rides.size <= @max_changes + 1 and connects(@runs, rides, @origin, destination)
   }
 
-  claim if result is :no_single_change {
-    every first: Ride {
-      every second: Ride { not connects(@runs, first, second, @origin, destination) }
+  claim if result is :out_of_reach {
+    every other: List<Ride> {
+      if 1 <= other.size <= @max_changes + 1 { not connects(@runs, other, @origin, destination) }
     }
   }
 
-  // No other change passes fewer stations, or as many with fewer stops.
-  claim if result is :change(change) {
-    every first: Ride {
-      every second: Ride {
-        if connects(@runs, first, second, @origin, destination) {
-          is_as_good(@runs, change, first, second)
-        }
+  // No other journey is better.
+  claim if result is :change(rides) {
+    every other: List<Ride> {
+      if other.size >= 1 and connects(@runs, other, @origin, destination) {
+        is_as_good(@runs, rides, other)
       }
     }
   }
 
-  if @direct.has(destination) { return :direct }
+  changes = @rounds[1..].find_where(round => arrival_at(round, destination) is not none)
+    else return :out_of_reach
+  if changes == 0 { :direct } else { :change(@journey_to(destination, changes + 1)) }
+}
 
-  changes = rides_to(@runs, destination).filter_map(second => {
-    Change { first: try @direct.get(second.start(@runs)), second }
-  })
-
-  best = changes.min_by(change => effort(@runs, [change.first, change.second]))
-  prove if best is some(chosen) {
-    every change in changes { is_as_good(@runs, chosen, change.first, change.second) }
-  }
-
-  // Any change can begin with the shortest ride to its station, and then it's one of these.
-  prove every first: Ride {
-    every second: Ride {
-      if connects(@runs, first, second, @origin, destination) {
-        @direct.get(@runs[second.run].visits[second.board].station) is some(shortest)
-          and is_as_short(@runs, shortest, first)
-          and changes.has(Change { first: shortest, second })
-      }
-    }
-  }
-
-  if best is some(change) { :change(change) } else { :no_single_change }
+fn Planner.journey_to(self, station: StationId, trains: Size) -> List<Ride> {
+  last = arrival_at(@rounds[trains], station)?.last_ride else return []
+  @journey_to(last.start(@runs), trains - 1) + [last]
 }
 
 // The services that go there without a change, once each and in the file's order.
@@ -139,16 +149,6 @@ pub fn Planner.direct_services(self, destination: StationId) -> List<ServiceId> 
 
   rides = rides_from(@runs, @origin).filter(ride => ride.end(@runs) == destination)
   Set.of(rides.map(ride => ride.service(@runs))).keys().sorted()
-}
-
-// Ranks journeys by distance, so that nobody doubles back without need, and then by stops, so that
-// they stay on the faster train for as long as they can.
-fn effort(runs: [Run], rides: [Ride]) -> (Int, Int) {
-  proved require every ride in rides { is_ride(runs, ride) }
-  claim result.0 == rides.sum(ride => distance(ride))
-  claim result.1 == rides.sum(ride => stops(runs, ride))
-
-  (rides.sum(ride => ride.length()), rides.sum(ride => ride.stop_count(runs)))
 }
 
 fn rides_from(runs: [Run], origin: StationId) -> List<Ride> {
@@ -170,32 +170,6 @@ fn rides_from(runs: [Run], origin: StationId) -> List<Ride> {
         }
 
         if run.visits[alight].is_stop { rides.push(Ride { run: index, board, alight }) }
-      }
-    }
-  }
-
-  rides
-}
-
-fn rides_to(runs: [Run], destination: StationId) -> List<Ride> {
-  claim every ride in result { arrives(runs, ride, destination) }
-  claim every ride: Ride {
-    if arrives(runs, ride, destination) { result.has(ride) }
-  }
-
-  var rides = List<Ride>()
-  for index, run in runs {
-    for alight, visit in run.visits {
-      if not visit.is_stop or visit.station != destination { continue }
-      for board in 0..alight {
-        invariant every ride: Ride {
-          if arrives(runs, ride, destination)
-              and (ride.run, ride.alight, ride.board) < (index, alight, board) {
-            rides.has(ride)
-          }
-        }
-
-        if run.visits[board].is_stop { rides.push(Ride { run: index, board, alight }) }
       }
     }
   }

@@ -96,10 +96,10 @@ pub fn Label.new(railway: Network, planner: Planner, station: StationId, has_dot
 
   // The change is the planner's, so it's the best one.
   claim if result.note is some(Note { journey: :change(transfer), .. }) {
-    planner.advise(station) is :change(change)
-      and transfer.first.service == planner.runs[change.first.run].service
-      and transfer.second.service == planner.runs[change.second.run].service
-      and transfer.station == planner.runs[change.first.run].visits[change.first.alight].station
+    planner.advise(station) is :change(rides)
+      and transfer.first.service == planner.runs[rides[0].run].service
+      and transfer.second.service == planner.runs[rides[1].run].service
+      and transfer.station == planner.runs[rides[0].run].visits[rides[0].alight].station
   }
 
   proof rides_are_journeys(railway, planner.runs)
@@ -122,11 +122,11 @@ fn note_for(railway: Network, planner: Planner, destination: StationId) -> Note 
       badges = direct_badges(railway, planner, destination)
       Note { journey: :direct(badges), words: railway.phrases.say(:direct) }
     }
-    :no_single_change => Note { journey: :no_single_change, words: railway.phrases.say(:no_direct) }
-    :change(change) => {
-      station = change.first.end(planner.runs)
-      first = Badge(railway, change.first.service(planner.runs))
-      second = Badge(railway, change.second.service(planner.runs))
+    :out_of_reach => Note { journey: :no_single_change, words: railway.phrases.say(:no_direct) }
+    :change(rides) => {
+      station = rides[0].end(planner.runs)
+      first = Badge(railway, rides[0].service(planner.runs))
+      second = Badge(railway, rides[1].service(planner.runs))
       words = railway.phrases.change_at(railway.stations[station].names)
       Note { journey: :change(Transfer { first, second, station }), words }
     }

@@ -4,7 +4,7 @@ import ./samples
 fn label_from_b(station: Str, lines: Str, has_dot: Bool = false) -> Label {
   railway = samples.railway("track A B C D E; {lines}")
   runs = all_runs(railway)
-  Label(railway, Planner(runs, samples.station("B")), samples.station(station), has_dot)
+  Label(railway, Planner(railway, runs, samples.station("B"), 1), samples.station(station), has_dot)
 }
 
 const express = "service X a | b; stops B E; "

@@ -100,7 +100,7 @@ fn Poster.new(railway: Network, runs: [Run], origin: StationId) -> Poster {
     result.labels[at].names == railway.stations[place.station].names
       and result.labels[at] == Label(
         railway,
-        Planner(runs, origin),
+        Planner(railway, runs, origin, 1),
         place.station,
         result.strip.dotted_places().has(at),
       )
@@ -145,7 +145,7 @@ fn Poster.new(railway: Network, runs: [Run], origin: StationId) -> Poster {
   }
 
   strip = Strip(runs, origin)
-  planner = Planner(runs, origin)
+  planner = Planner(railway, runs, origin, 1)
   dotted = strip.dotted_places()
   labels = List.filled_by(strip.places.size, at => {
     Label(railway, planner, strip.places[at].station, has_dot: dotted.has(at))
