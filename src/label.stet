@@ -2,7 +2,7 @@
 import markup
 import ./changes { Planner }
 import ./layout { Extent, Point }
-import ./network { Names, Network, ServiceId, StationId, carries, has_direct_train }
+import ./network { Names, Network, ServiceId, StationId, can_travel, carries, has_direct_train }
 import ./runs { are_runs_of, offer_has_ride, rides_are_journeys }
 import ./style { Badge, NameStyle, ink, is_true_badge, soft_ink }
 import ./svg { Font }
@@ -10,8 +10,9 @@ import ./svg { Font }
 const names_depth = 20
 const note_drop = 36  // From the middle of the names to the middle of the note.
 const note_depth = 56
-const arrow_room = 20  // Between the two badges of a change.
-const badge_gap = 4    // Between the badges of direct trains.
+const phrase_pitch = 32  // From one change's phrase down to the next.
+const arrow_room = 20    // Between the badges of a journey with changes.
+const badge_gap = 4      // Between the badges of direct trains.
 const words_gap = 8
 
 const served_style = NameStyle {
@@ -28,21 +29,24 @@ const note_style = NameStyle {
   spacing: 14,
 }
 
-pub data Transfer { first: Badge, second: Badge, station: StationId }
+// One train of a journey, and the station where the traveler leaves it.
+pub data Leg { badge: Badge, end: StationId }
 
-// How to get to a skipped station.
-pub type Journey = direct(List<Badge>) | change(Transfer) | no_single_change
+// How to get to a station that has no dot.
+pub type Journey = direct(List<Badge>) | change(List<Leg>) | out_of_reach
 
-pub data Note { journey: Journey, words: Names }
+// There's a phrase for each change, or else just one.
+pub data Note { journey: Journey, phrases: List<Names> }
 
 pub data Label { names: Names, note: Note? }
 
-// Whether the first badge's service goes to the change, and the second's goes on from there.
-spec fn works(transfer: Transfer, railway: Network, from: StationId, to: StationId) -> Bool {
-  is_true_badge(transfer.first, railway)
-    and is_true_badge(transfer.second, railway)
-    and carries(railway.services[transfer.first.service], from, transfer.station)
-    and carries(railway.services[transfer.second.service], transfer.station, to)
+// Whether each badge's service goes on from where the last one was left, and they get there.
+spec fn works(legs: [Leg], railway: Network, from: StationId, to: StationId) -> Bool {
+  legs.last()?.end == to and every at, leg in legs {
+    start = if at == 0 { from } else { legs[at - 1].end }
+    is_true_badge(leg.badge, railway)
+      and carries(railway.services[leg.badge.service], start, leg.end)
+  }
 }
 
 // Whether the badges are those of just the services that go direct, once each, in the file's order.
@@ -57,12 +61,14 @@ spec fn are_direct(badges: [Badge], railway: Network, from: StationId, to: Stati
   }
 }
 
-// Whether the advice is the direct trains if there are any, or else a working change if any exists.
+// Whether the advice is the direct trains if there are any, or else a working journey with as few
+// changes as can be, if one has no more than are allowed.
 pub spec fn is_good_advice(
   journey: Journey,
   railway: Network,
   from: StationId,
   to: StationId,
+  max_changes: Int,
 ) -> Bool {
   if has_direct_train(railway, from, to) {
     return journey is :direct(badges) and are_direct(badges, railway, from, to)
@@ -70,9 +76,11 @@ pub spec fn is_good_advice(
 
   match journey {
     :direct(_) => false
-    :change(transfer) => works(transfer, railway, from, to)
-    :no_single_change => every change: StationId {
-      not (has_direct_train(railway, from, change) and has_direct_train(railway, change, to))
+    :change(legs) => 2 <= legs.size <= max_changes + 1
+      and works(legs, railway, from, to)
+      and every trains in 1..legs.size { not can_travel(railway, from, to, trains) }
+    :out_of_reach => every trains in 1..=max_changes + 1 {
+      not can_travel(railway, from, to, trains)
     }
   }
 }
@@ -82,24 +90,28 @@ pub fn Label.new(railway: Network, planner: Planner, station: StationId, has_dot
   claim result.names == railway.stations[station].names
   claim (result.note is none) == (has_dot or station == planner.origin)
   claim if result.note is some(note) {
-    is_good_advice(note.journey, railway, planner.origin, station)
+    is_good_advice(note.journey, railway, planner.origin, station, planner.max_changes)
   }
 
-  // The words name the station where the two badges meet.
+  // The phrases name the stations where the badges meet, in order.
   claim if result.note is some(note) {
-    note.words == match note.journey {
-      :direct(_) => railway.phrases.say(:direct)
-      :change(transfer) => railway.phrases.change_at(railway.stations[transfer.station].names)
-      :no_single_change => railway.phrases.say(:no_direct)
+    match note.journey {
+      :direct(_) => note.phrases == [railway.phrases.say(:direct)]
+      :change(legs) => note.phrases.size == legs.size - 1 and every at, phrase in note.phrases {
+        phrase == railway.phrases.change_at(railway.stations[legs[at].end].names)
+      }
+      :out_of_reach => note.phrases == [railway.phrases.say(:no_direct)]
     }
   }
 
-  // The change is the planner's, so it's the best one.
-  claim if result.note is some(Note { journey: :change(transfer), .. }) {
+  // The journey is the planner's, so it's the best one.
+  claim if result.note is some(Note { journey: :change(legs), .. }) {
     planner.advise(station) is :change(rides)
-      and transfer.first.service == planner.runs[rides[0].run].service
-      and transfer.second.service == planner.runs[rides[1].run].service
-      and transfer.station == planner.runs[rides[0].run].visits[rides[0].alight].station
+      and legs.size == rides.size
+      and every at, ride in rides {
+        legs[at].badge.service == planner.runs[ride.run].service
+          and legs[at].end == planner.runs[ride.run].visits[ride.alight].station
+      }
   }
 
   proof rides_are_journeys(railway, planner.runs)
@@ -120,15 +132,18 @@ fn note_for(railway: Network, planner: Planner, destination: StationId) -> Note 
   match planner.advise(destination) {
     :direct => {
       badges = direct_badges(railway, planner, destination)
-      Note { journey: :direct(badges), words: railway.phrases.say(:direct) }
+      Note { journey: :direct(badges), phrases: [railway.phrases.say(:direct)] }
     }
-    :out_of_reach => Note { journey: :no_single_change, words: railway.phrases.say(:no_direct) }
+    :out_of_reach => Note { journey: :out_of_reach, phrases: [railway.phrases.say(:no_direct)] }
     :change(rides) => {
-      station = rides[0].end(planner.runs)
-      first = Badge(railway, rides[0].service(planner.runs))
-      second = Badge(railway, rides[1].service(planner.runs))
-      words = railway.phrases.change_at(railway.stations[station].names)
-      Note { journey: :change(Transfer { first, second, station }), words }
+      legs = rides.map(ride => Leg {
+        badge: Badge(railway, ride.service(planner.runs)),
+        end: ride.end(planner.runs),
+      })
+
+      phrases =
+        legs[..legs.size - 1].map(leg => railway.phrases.change_at(railway.stations[leg.end].names))
+      Note { journey: :change(legs), phrases }
     }
   }
 }
@@ -150,15 +165,18 @@ fn direct_badges(railway: Network, planner: Planner, destination: StationId) -> 
   services.map(service => Badge(railway, service))
 }
 
-pub fn Label.transfer(self) -> Transfer? {
-  :change(transfer) = (try @note).journey else return none
-  transfer
+// The trains of the note's journey, if it has a change.
+pub fn Label.legs(self) -> [Leg] {
+  if @note is some(Note { journey: :change(legs), .. }) { legs } else { [] }
 }
 
 pub fn Label.extent(self) -> Extent {
   note = @note else return Extent { width: served_style.room_for(@names), depth: names_depth }
-  note_width = note.journey.width() + note_style.room_for(note.words)
-  Extent { width: max(skipped_style.room_for(@names), note_width), depth: note_depth }
+  words_width = note.phrases.map(phrase => note_style.room_for(phrase)).max() else 0
+  Extent {
+    width: max(skipped_style.room_for(@names), note.journey.width() + words_width),
+    depth: note_depth + (note.phrases.size - 1) * phrase_pitch,
+  }
 }
 
 pub fn Label.draw(self, at: Point) -> Html {
@@ -167,36 +185,38 @@ pub fn Label.draw(self, at: Point) -> Html {
 }
 
 fn Note.draw(self, at: Point) -> Html {
-  Html.join([@journey.draw(at), note_style.write("note", @words, at.moved(@journey.width(), 0))])
+  var parts: List<Html> = [@journey.draw(at)]
+  for row, phrase in @phrases {
+    parts.push(note_style.write("note", phrase, at.moved(@journey.width(), row * phrase_pitch)))
+  }
+
+  Html.join(parts)
 }
 
 // How far the badges push the words to the right.
 fn Journey.width(self) -> Int {
   match self {
     :direct(badges) => badges.sum(badge => badge.width() + badge_gap) - badge_gap + words_gap
-    :change(Transfer { first, second, .. }) =>
-      first.width() + arrow_room + second.width() + words_gap
-    :no_single_change => 0
+    :change(legs) => legs.sum(leg => leg.badge.width() + arrow_room) - arrow_room + words_gap
+    :out_of_reach => 0
   }
 }
 
 fn Journey.draw(self, at: Point) -> Html {
   match self {
-    :direct(badges) => draw_in_row(badges, at)
-    :change(Transfer { first, second, .. }) => Html.join([
-      first.draw(at.moved(first.width() / 2, 0)),
-      svg.arrow(at.moved(first.width() + arrow_room / 2, 0), ink),
-      second.draw(at.moved(first.width() + arrow_room + second.width() / 2, 0)),
-    ])
-    :no_single_change => ""
+    :direct(badges) => draw_in_row(badges, at, has_arrows: false)
+    :change(legs) => draw_in_row(legs.map(leg => leg.badge), at, has_arrows: true)
+    :out_of_reach => ""
   }
 }
 
-fn draw_in_row(badges: [Badge], at: Point) -> Html {
+fn draw_in_row(badges: [Badge], at: Point, has_arrows: Bool) -> Html {
+  gap = if has_arrows { arrow_room } else { badge_gap }
   var parts = List<Html>(), left = 0
-  for badge in badges {
+  for index, badge in badges {
+    if has_arrows and index > 0 { parts.push(svg.arrow(at.moved(left - gap / 2, 0), ink)) }
     parts.push(badge.draw(at.moved(left + badge.width() / 2, 0)))
-    left += badge.width() + badge_gap
+    left += badge.width() + gap
   }
 
   Html.join(parts)

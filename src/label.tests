@@ -11,13 +11,14 @@ const express = "service X a | b; stops B E; "
 
 test "a skipped station says which trains to take, and names the change in both languages" {
   label = label_from_b("D", express + "service L a | b; stops D E")
-  expect label.note?.words == Names { first: "Change at Gorsaf E", second: "Station E" }
-  expect label.transfer()?.first.code == "X" and label.transfer()?.second.code == "L"
+  expect label.note?.phrases == [Names { first: "Change at Gorsaf E", second: "Station E" }]
+  expect label.legs().map(leg => leg.badge.code) == ["X", "L"]
 }
 
 test "a skipped station that one change can't reach says that there's no direct train" {
   label = label_from_b("D", express)
-  expect label.note?.words.first == "No direct train" and label.transfer() is none
+  expect label.note?.phrases == [Names { first: "No direct train", second: "" }]
+  expect label.legs().is_empty()
 }
 
 test "a station that only some trains skip has no note" {

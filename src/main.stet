@@ -1,7 +1,8 @@
-// strips NETWORK [--station CODE] [--out FOLDER]
+// strips NETWORK [--station CODE] [--out FOLDER] [--changes N]
 import cli
 import io
 import system
+import ./changes { MaxChanges }
 import ./network { Network, Station, StationId }
 import ./network_file
 import ./poster
@@ -9,13 +10,17 @@ import ./runs { all_runs }
 
 // Draws where the trains from each station go, as an SVG per station.
 data Options {
-  network: cli.File,  // the file of stations, tracks and services
-  station: Text?,     // draw only this station, and print it unless there's an --out
-  out: cli.File?,     // save each poster in this folder, as CODE.svg
+  network: cli.File,     // the file of stations, tracks and services
+  station: Text?,        // draw only this station, and print it unless there's an --out
+  out: cli.File?,        // save each poster in this folder, as CODE.svg
+  changes: MaxChanges?,  // suggest journeys with up to N changes, which is 1, 2 or 3
 } where station is not none or out is not none, "give --out, --station or both"
 
 Options is cli.Cli {
-  network as "NETWORK", station as "-s --station CODE", out as "-o --out FOLDER"
+  network as "NETWORK",
+  station as "-s --station CODE",
+  out as "-o --out FOLDER",
+  changes as "--changes N"
 }
 
 data Failure { exit_code: u8, message: Text }
@@ -50,7 +55,13 @@ fn chosen_stations(railway: Network, code: Text?) -> List<StationId> {
 
 fn poster_path(folder: Path, station: Station) -> Path { "{folder}/{station.code}.svg" }
 
-fn save_posters(railway: Network, stations: [StationId], folder: Path, input: Path) {
+fn save_posters(
+  railway: Network,
+  stations: [StationId],
+  changes: MaxChanges?,
+  folder: Path,
+  input: Path,
+) {
   for id in stations {
     if io.is_same_file(poster_path(folder, railway.stations[id]), input) {
       message = "{railway.stations[id].code}.svg would replace the network file"
@@ -61,13 +72,13 @@ fn save_posters(railway: Network, stations: [StationId], folder: Path, input: Pa
   io.make_folders(folder)
   runs = all_runs(railway)
   for id in stations {
-    io.save(poster_path(folder, railway.stations[id]), poster.draw(railway, runs, id))
+    io.save(poster_path(folder, railway.stations[id]), poster.draw(railway, runs, id, changes))
   }
 }
 
-fn print_posters(railway: Network, stations: [StationId]) {
+fn print_posters(railway: Network, stations: [StationId], changes: MaxChanges?) {
   runs = all_runs(railway)
-  io.with_stdout(add => for id in stations { add(poster.draw(railway, runs, id)) })
+  io.with_stdout(add => for id in stations { add(poster.draw(railway, runs, id, changes)) })
 }
 
 fn run(options: Options) {
@@ -75,8 +86,9 @@ fn run(options: Options) {
   stations = chosen_stations(railway, options.station)
   {
     match options.out {
-      some(folder) => save_posters(railway, stations, folder.path(), options.network.path())
-      none => print_posters(railway, stations)
+      some(folder) =>
+        save_posters(railway, stations, options.changes, folder.path(), options.network.path())
+      none => print_posters(railway, stations, options.changes)
     }
   } catch io.Error(e) {
     fail Failure { exit_code: lost_output, message: "{e}" }

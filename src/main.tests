@@ -260,3 +260,16 @@ test "a repeated destination is refused, even without --changes" with scenarios 
       == CommandResult { exit_code: 1, stderr: "strips: line 8: C is already a destination\n" }
   })
 }
+
+test "--changes is 1, 2 or 3" with scenarios {
+  with_tool(() => {
+    for count in ["1", "2", "3"] {
+      expect run_command("--changes {count} line -s A").exit_code == 0
+    }
+
+    for count in ["0", "4", "-1", "1.5", "two", "99999999999999999999", ""] {
+      refused = run_command("line --station A --changes {count}")
+      expect refused.exit_code == 2 and refused.stdout == "" and refused.stderr.contains("changes")
+    }
+  })
+}

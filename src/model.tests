@@ -263,23 +263,65 @@ fn Plan.effort(self, from: Int, to: Int) -> (Int, Int)? {
     .min()
 }
 
-// Two services, the station between them, and the stations and stops of the whole journey.
-pub data Change { first: Int, station: Int, second: Int, effort: (Int, Int) }
+// A service, and the station where the traveler leaves it.
+pub data Leg { service: Int, end: Int }
 
-// Tries every change, and keeps those that tie for the best. They're in the file's order, by their
-// second services.
-pub fn best_changes(plans: [Plan], from: Int, to: Int) -> List<Change> {
-  var changes = List<Change>()
-  for second, onward in plans {
-    for station in 0..station_count {
-      after = onward.effort(station, to) else continue
-      for first, plan in plans {
-        before = plan.effort(from, station) else continue
-        effort = (before.0 + after.0, before.1 + after.1)
-        changes.push(Change { first, station, second, effort })
+// The effort is the stations and stops of all the legs together.
+data Journey { legs: List<Leg>, effort: (Int, Int) }
+
+// Tries every journey of one train, then of two and so on. For each station, it keeps those that
+// tie for the best.
+pub fn best_journeys(plans: [Plan], from: Int, max_changes: Int) -> List<List<List<Leg>>> {
+  var best = List.filled(station_count, List<List<Leg>>())
+  var journeys: List<Journey> = [Journey { legs: [], effort: (0, 0) }]
+  efforts = List.filled_by(station_count, start => {
+    plans.map(plan => List.filled_by(station_count, end => plan.effort(start, end)))
+  })
+
+  for _ in 0..=max_changes {
+    // Once a station has been reached, it would only add changes to go there again.
+    unreached =
+      List.filled_by(station_count, at => Int(at)).filter(at => at != from and best[at].is_empty())
+    for journey in replace(edit journeys, []) {
+      start = journey.legs.last()?.end else from
+      for service in 0..plans.size {
+        for end in unreached {
+          (stations, stops) = efforts[start][service][end] else continue
+          effort = (journey.effort.0 + stations, journey.effort.1 + stops)
+          journeys.push(Journey { legs: journey.legs + [Leg { service, end }], effort })
+        }
       }
+    }
+
+    for end in unreached {
+      arriving = journeys.filter(journey => journey.legs.last()?.end == end)
+      least = arriving.map(journey => journey.effort).min()
+      best[end] = arriving.filter(journey => journey.effort == least).map(journey => journey.legs)
     }
   }
 
-  changes.filter(change => changes.all(other => change.effort <= other.effort))
+  best
+}
+
+// These trains go a short way each, so that journeys often need several changes, and often tie.
+pub fn short_plans(seed: u64) -> List<Plan> {
+  var plans = busy_plans(seed)
+  for at, edit plan in plans {
+    plan.start = at
+    plan.steps = plan.steps.first_items(2).map(step => {
+      Step { ..step, move: if step.move == :back { :next } else { step.move } }
+    })
+
+    plan.is_circular = false
+  }
+
+  plans
+}
+
+test "many short railways have a journey with three changes" {
+  expect List.filled_by(40, seed => short_plans(u64(seed))).count(plans => {
+    List
+      .filled_by(station_count, from => best_journeys(plans, from, 3))
+      .any(best => best.any(journeys => journeys.any(legs => legs.size == 4)))
+  }) > 10
 }

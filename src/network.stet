@@ -47,6 +47,14 @@ pub spec fn has_direct_train(railway: Network, from: StationId, to: StationId) -
   any service in railway.services { carries(service, from, to) }
 }
 
+// Whether a traveler can get from one station to another on just this many trains.
+pub spec fn can_travel(railway: Network, from: StationId, to: StationId, trains: Int) -> Bool {
+  if trains <= 0 { return from == to }
+  any change: StationId {
+    has_direct_train(railway, change, to) and can_travel(railway, from, change, trains - 1)
+  }
+}
+
 fn is_color(text: Str) -> Bool {
   text.size == 7 and text[0] == '#' and text.bytes[1..].all(byte => byte.to_digit(16) is not none)
 }

@@ -1,6 +1,6 @@
 // Draws one station's poster.
 import markup
-import ./changes { Planner }
+import ./changes { MaxChanges, Planner }
 import ./direction
 import ./key { Key, explains }
 import ./label { Label, Note, is_good_advice }
@@ -47,10 +47,10 @@ type Poster {
   key: Key,
 }
 
-pub fn draw(railway: Network, runs: [Run], origin: StationId) -> Text {
+pub fn draw(railway: Network, runs: [Run], origin: StationId, changes: MaxChanges? = none) -> Text {
   proved require are_runs_of(runs, railway)
 
-  Poster(railway, runs, origin).document()
+  Poster(railway, runs, origin, changes).document()
 }
 
 // Whether a lane with this service's badge has a dot at a station.
@@ -63,7 +63,7 @@ spec fn shows_stop(poster: Poster, service: Int, station: StationId) -> Bool {
 }
 
 // Works out all that a poster says. What's left for `document` is to draw it.
-fn Poster.new(railway: Network, runs: [Run], origin: StationId) -> Poster {
+fn Poster.new(railway: Network, runs: [Run], origin: StationId, changes: MaxChanges?) -> Poster {
   proved require are_runs_of(runs, railway)
   claim result.strip == Strip(runs, origin)
   claim result.origin == railway.stations[origin].names
@@ -100,7 +100,7 @@ fn Poster.new(railway: Network, runs: [Run], origin: StationId) -> Poster {
     result.labels[at].names == railway.stations[place.station].names
       and result.labels[at] == Label(
         railway,
-        Planner(railway, runs, origin, 1),
+        Planner(railway, runs, origin, changes else 1),
         place.station,
         result.strip.dotted_places().has(at),
       )
@@ -108,7 +108,7 @@ fn Poster.new(railway: Network, runs: [Run], origin: StationId) -> Poster {
 
   claim every at, place in result.strip.places {
     match result.labels[at].note {
-      some(note) => is_good_advice(note.journey, railway, origin, place.station)
+      some(note) => is_good_advice(note.journey, railway, origin, place.station, changes else 1)
       none => place.station == origin or has_direct_train(railway, origin, place.station)
     }
   } by {
@@ -122,10 +122,11 @@ fn Poster.new(railway: Network, runs: [Run], origin: StationId) -> Poster {
     (result.labels[at].note is none) == (is_dotted(result.strip, at) or place.station == origin)
   }
 
-  // A traveler who is told to change can find the change: it's a dot on the first train's line.
+  // A traveler who is told to change can find the first change: it's a dot on the first train's
+  // line, and it's highlighted.
   claim every label in result.labels {
-    if label.note is some(Note { journey: :change(transfer), .. }) {
-      shows_stop(result, Int(transfer.first.service), transfer.station)
+    if label.legs().first() is some(leg) {
+      shows_stop(result, Int(leg.badge.service), leg.end) and result.interchanges.has(leg.end)
     }
   }
 
@@ -139,33 +140,30 @@ fn Poster.new(railway: Network, runs: [Run], origin: StationId) -> Poster {
   // The key explains every badge. A direct train's is one of the lines'.
   claim every badge in result.badges { explains(result.key, railway, badge.service) }
   claim every label in result.labels {
-    if label.note is some(Note { journey: :change(transfer), .. }) {
-      explains(result.key, railway, transfer.second.service)
-    }
+    every leg in label.legs() { explains(result.key, railway, leg.badge.service) }
   }
 
   strip = Strip(runs, origin)
-  planner = Planner(railway, runs, origin, 1)
+  planner = Planner(railway, runs, origin, changes else 1)
   dotted = strip.dotted_places()
   labels = List.filled_by(strip.places.size, at => {
     Label(railway, planner, strip.places[at].station, has_dot: dotted.has(at))
   })
 
-  transfers = labels.filter_map(label => label.transfer())
+  interchanges = Set.of(labels.filter_map(label => label.legs().first()?.end))
   badges = strip.lanes.map(lane => Badge(railway, lane.ride.service(runs)))
-  shown = badges + transfers.map(transfer => transfer.second)
+  shown = badges + labels.flat_map(label => label.legs().map(leg => leg.badge))
   services = Set.of(shown.map(badge => badge.service)).keys().sorted()
 
   prove every badge in shown { services.has(badge.service) }
-  prove every transfer in transfers { services.has(transfer.second.service) }
 
   pitch = (badges.map(badge => badge.width()).max() else 0) + lane_gap
   Poster {
     origin: railway.stations[origin].names,
     title: railway.phrases.say(if strip.lanes.is_empty() { :no_trains } else { :title }),
     layout: Layout(strip, labels.map(label => label.extent()), pitch),
-    interchanges: Set.of(transfers.map(transfer => transfer.station)),
-    key: Key(railway, services, has_changes: not transfers.is_empty()),
+    key: Key(railway, services, has_changes: not interchanges.is_empty()),
+    interchanges,
     strip,
     labels,
     badges,

@@ -1,4 +1,4 @@
-import ./model { Call, Plan, Plans, Wording }
+import ./model { Call, Leg, Plan, Plans, Wording }
 import ./network_file
 import ./reading { Element, Plate, Sign, Symbol }
 import ./runs { all_runs }
@@ -97,7 +97,14 @@ fn check_lines(plans: [Plan], origin: Int, drawing: [Element], signs: [Sign]) {
   }
 }
 
-fn check_note(plans: [Plan], wording: Wording, origin: Int, sign: Sign, has_dot: Bool) {
+fn check_note(
+  plans: [Plan],
+  wording: Wording,
+  origin: Int,
+  best: [List<List<Leg>>],
+  sign: Sign,
+  has_dot: Bool,
+) {
   destination = station_of(sign)
   if destination == origin or has_dot {
     expect sign.is_bold and sign.note.is_empty() and sign.plates.is_empty()
@@ -109,28 +116,33 @@ fn check_note(plans: [Plan], wording: Wording, origin: Int, sign: Sign, has_dot:
   direct =
     List.filled_by(plans.size, at => Int(at)).filter(at => plans[at].carries(origin, destination))
   if not direct.is_empty() {
-    expect sign.note == wording.say(:direct) and services == direct and not sign.has_arrow
+    expect sign.note == wording.say(:direct) and services == direct and sign.arrow_count == 0
     return
   }
 
-  changes = model.best_changes(plans, origin, destination)
-  if changes.is_empty() {
+  if best[destination].is_empty() {
     expect sign.note == wording.say(:no_direct) and sign.plates.is_empty()
     return
   }
 
-  // A tie goes to the earliest second service, and then to the earliest first one to that station.
-  named = changes.first_where(change => {
-    change.second == changes[0].second and sign.note == wording.change_at(change.station)
-  }) else panic("{sign.note} isn't the best of {changes}")
+  named = best[destination].first_where(legs => {
+    legs.map(leg => leg.service) == services
+      and sign.note == legs[..legs.size - 1].flat_map(leg => wording.change_at(leg.end))
+  }) else panic("{services} and {sign.note} aren't among {best[destination]}")
 
-  expect services == [named.first, named.second] and sign.has_arrow
+  // A tie goes to the earliest last service, then to the earliest one to that change, and so on.
+  for leg in named {
+    expect best[leg.end].map(legs => legs[legs.size - 1].service).min() == leg.service
+  }
+
+  expect sign.arrow_count == services.size - 1
 }
 
-// Every dot at a suggested change is highlighted, and nothing else on the strip is.
+// Every dot at a journey's first change is highlighted, and nothing else on the strip is.
 fn check_halos(wording: Wording, drawing: [Element], signs: [Sign]) {
-  changes =
-    signs.filter(sign => signs.any(other => other.note == wording.change_at(station_of(sign))))
+  changes = signs.filter(
+    sign => signs.any(other => other.note.first_items(2) == wording.change_at(station_of(sign)))
+  )
   strip = drawing[..drawing.find_where(element => element.is_a("panel")) else panic("no key")]
   halos = strip.filter(element => element.is_a("halo")).map(halo => halo.bounds())
   dots = strip.filter(element => element.is_a("dot")).map(dot => dot.bounds())
@@ -156,7 +168,7 @@ fn check_key(plans: [Plan], wording: Wording, drawing: [Element], signs: [Sign])
     expected.push((:bare_line, wording.say(:passes)))
   }
 
-  if signs.any(sign => sign.has_arrow) {
+  if signs.any(sign => sign.arrow_count > 0) {
     expected.push((:highlighted_dot, wording.say(:change_here)))
   }
 
@@ -239,17 +251,18 @@ fn check_header(plans: [Plan], wording: Wording, origin: Int, drawing: [Element]
     == wording.say(if has_trains { :title } else { :no_trains })
 }
 
-fn check_every_poster(plans: [Plan], wording: Wording) {
+fn check_every_poster(plans: [Plan], wording: Wording, changes: MaxChanges? = none) {
   railway = network_file.parse(model.network_text(plans, wording))
   runs = all_runs(railway)
   for origin in 0..model.station_count {
-    drawing = reading.elements(draw(railway, runs, StationId(origin)))
+    drawing = reading.elements(draw(railway, runs, StationId(origin), changes))
+    best = model.best_journeys(plans, origin, changes else 1)
     signs = reading.signs(drawing)
     check_header(plans, wording, origin, drawing)
     check_lines(plans, origin, drawing, signs)
     passed = reading.lines(drawing, signs).flat_map(line => line.passed)
     for sign in signs {
-      check_note(plans, wording, origin, sign, has_dot: passed.has((sign, true)))
+      check_note(plans, wording, origin, best, sign, has_dot: passed.has((sign, true)))
     }
 
     check_halos(wording, drawing, signs)
@@ -276,6 +289,18 @@ test "and on a railway whose file lists little but the stops" {
   set_time_limit(120s)
   for seed in 0..40 {
     check_every_poster(model.ring_plans(u64(seed)), model.wording_of(255 - seed))
+  }
+}
+
+test "so does a poster with --changes" (plans: Plans, wording: Wording, changes: MaxChanges) {
+  set_time_limit(120s)
+  check_every_poster(plans, wording, changes)
+}
+
+test "and one on a railway of short services, whose journeys need several changes" {
+  set_time_limit(120s)
+  for seed in 0..40 {
+    check_every_poster(model.short_plans(u64(seed)), model.wording_of(seed * 13), 3 - seed % 3)
   }
 }
 

@@ -128,14 +128,14 @@ fn plates_in(drawing: [Element], area: Bounds) -> List<Plate> {
   })
 }
 
-// A station as it's shown: where its rule is, its two names, and its note's plates, arrow and
+// A station as it's shown: where its rule is, its two names, and its note's plates, arrows and
 // words.
 pub data Sign {
   rule: Bounds,
   names: List<Text>,
   is_bold: Bool,
   plates: List<Plate>,
-  has_arrow: Bool,
+  arrow_count: Int,
   note: List<Text>,
 }
 
@@ -149,27 +149,47 @@ pub fn signs(drawing: [Element]) -> List<Sign> {
       names: names.map(name => name.words()),
       is_bold: names[0].get("font-weight") == "bold",
       plates: plates_in(drawing, area),
-      has_arrow: has_arrow(drawing, area),
-      note: words_in(drawing, "note", area),
+      arrow_count: arrow_count(drawing, area),
+      note: note_words(drawing, area),
     }
   })
 }
 
-// Whether a note has an arrow. It has to be between just two badges, with its head at its right
+// Counts a note's arrows. Each has to be between the next two badges, with its head at its right
 // end.
-fn has_arrow(drawing: [Element], area: Bounds) -> Bool {
+fn arrow_count(drawing: [Element], area: Bounds) -> Int {
+  var middles = List<Int>()
   for arrow in drawing.filter(element => element.is_a("arrow")) {
     ["M", x, y, "h", shaft, "m", _, _, "l", barb, ..] =
       arrow.get("d").words().list() else panic("{arrow.source} isn't an arrow")
     if not area.holds(around(number(x), number(y), number(x), number(y), 0)) { continue }
 
-    [first, second] = texts_in(drawing, "code", area) else panic("an arrow needs two badges")
-    expect first.int("x") <= number(x) <= second.int("x")
     expect number(shaft) > 0 and number(barb) > 0
-    return true
+    middles.push(number(x) + number(shaft) / 2)
   }
 
-  false
+  codes = texts_in(drawing, "code", area)
+  for at, x in middles.sorted() {
+    expect codes[at].bounds().right < x < codes[at + 1].bounds().left
+  }
+
+  middles.size
+}
+
+// A note's words begin in its area, and go on down for as long as one line closely follows another.
+fn note_words(drawing: [Element], area: Bounds) -> List<Text> {
+  var words = List<Text>(), limit = area.bottom
+  for text in texts_in(drawing, "note", Bounds {
+    ..area,
+    left: area.right - 10,
+    bottom: view(drawing).bottom,
+  }) {
+    if text.int("y") > limit { break }
+    words.push(text.words())
+    limit = text.int("y") + 20
+  }
+
+  words
 }
 
 // A note begins right under the names, with a badge or with its words. The area reaches to where
