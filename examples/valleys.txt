@@ -8,6 +8,7 @@ phrase change-here Newidiwch yma | Change here
 phrase change-at Newid: {station} | Change at {station}
 phrase no-direct Dim trên uniongyrchol | No direct train
 phrase direct Trên uniongyrchol | Direct train
+phrase other-stations Gorsafoedd eraill | Other stations
 
 station PGW Porth Gwyn | Whitehaven Quay
 station TMW Traeth Mawr | Great Sands

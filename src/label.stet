@@ -2,7 +2,9 @@
 import markup
 import ./changes { Planner }
 import ./layout { Extent, Point }
-import ./network { Names, Network, ServiceId, StationId, can_travel, carries, has_direct_train }
+import ./network {
+  Names, Network, ServiceId, StationId, can_travel, carries, has_direct_train, is_within_reach,
+}
 import ./runs { are_runs_of, offer_has_ride, rides_are_journeys }
 import ./style { Badge, NameStyle, ink, is_true_badge, soft_ink }
 import ./svg { Font }
@@ -79,9 +81,7 @@ pub spec fn is_good_advice(
     :change(legs) => 2 <= legs.size <= max_changes + 1
       and works(legs, railway, from, to)
       and every trains in 1..legs.size { not can_travel(railway, from, to, trains) }
-    :out_of_reach => every trains in 1..=max_changes + 1 {
-      not can_travel(railway, from, to, trains)
-    }
+    :out_of_reach => not is_within_reach(railway, from, to, max_changes)
   }
 }
 

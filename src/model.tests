@@ -42,6 +42,7 @@ pub table Phrase | english: Str                | translation: Str {
   change_at      | `Change at {station}`       | `{station}で乗換 | {station}: leave at {station}`
   no_direct      | "No direct train"           | "Dim trên | There's no direct train from here"
   direct         | "Direct train"              | "Trên uniongyrchol o'r orsaf hon | Through train"
+  other_stations | "Other stations"            | "Eraill | Other stations that can be reached from here by changing trains"
 }
 
 // The phrases that the file gives.
@@ -201,8 +202,11 @@ test "most ring railways leave out several stations" {
   }) > 20
 }
 
+// The destinations that the file chooses. With none, it has no such line.
+pub type Chosen = List<Start>
+
 // The tracks are wherever some service runs.
-pub fn network_text(plans: [Plan], wording: Wording) -> Text {
+pub fn network_text(plans: [Plan], wording: Wording, chosen: [Int]) -> Text {
   var text = ""
   for phrase in Set.of(wording.given) {
     text.add("phrase {phrase.name.replace("_", "-")} {phrase.translation}\n")
@@ -210,6 +214,10 @@ pub fn network_text(plans: [Plan], wording: Wording) -> Text {
 
   for at in 0..station_count {
     text.add("station {at} {first_names[at]} | {second_names[at]}\n")
+  }
+
+  for line in chosen.chunks(3) {
+    text.add("destinations {line.map(at => "{at}").join(" ")}\n")
   }
 
   for at, plan in plans {

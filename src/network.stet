@@ -55,6 +55,15 @@ pub spec fn can_travel(railway: Network, from: StationId, to: StationId, trains:
   }
 }
 
+pub spec fn is_within_reach(
+  railway: Network,
+  from: StationId,
+  to: StationId,
+  max_changes: Int,
+) -> Bool {
+  any trains in 1..=max_changes + 1 { can_travel(railway, from, to, trains) }
+}
+
 fn is_color(text: Str) -> Bool {
   text.size == 7 and text[0] == '#' and text.bytes[1..].all(byte => byte.to_digit(16) is not none)
 }

@@ -7,15 +7,16 @@ pub const slot = `{station}`
 
 // A phrase that the railway doesn't give is in English alone, but names a station in both
 // languages.
-pub table Phrase | keyword: Str  | first: Str                  | second: Str {
-  title          | "title"       | "Trains from here"          | ""
-  no_trains      | "no-trains"   | "No trains leave from here" | ""
-  stops          | "stops"       | "Train stops"               | ""
-  passes         | "passes"      | "Train doesn't stop"        | ""
-  change_here    | "change-here" | "Change here"               | ""
-  change_at      | "change-at"   | `Change at {station}`       | `{station}`
-  no_direct      | "no-direct"   | "No direct train"           | ""
-  direct         | "direct"      | "Direct train"              | ""
+pub table Phrase | keyword: Str     | first: Str                  | second: Str {
+  title          | "title"          | "Trains from here"          | ""
+  no_trains      | "no-trains"      | "No trains leave from here" | ""
+  stops          | "stops"          | "Train stops"               | ""
+  passes         | "passes"         | "Train doesn't stop"        | ""
+  change_here    | "change-here"    | "Change here"               | ""
+  change_at      | "change-at"      | `Change at {station}`       | `{station}`
+  no_direct      | "no-direct"      | "No direct train"           | ""
+  direct         | "direct"         | "Direct train"              | ""
+  other_stations | "other-stations" | "Other stations"            | ""
 }
 
 pub data Phrases { given: Map<Phrase, Names> = Map() }

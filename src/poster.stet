@@ -7,6 +7,7 @@ import ./label { Label, Note, is_good_advice }
 import ./layout { Layout, Point, Turn }
 import ./network { Names, Network, StationId, carries, has_direct_train }
 import ./runs { Run, are_runs_of, offer_has_ride }
+import ./station_list { StationList }
 import ./strip { Strip, dot_is_offered, dotted_is_direct, has_dot_at, is_dotted, is_true_lane }
 import ./style { Badge, NameStyle, ink, is_true_badge, rule_color, white, yellow }
 import ./svg { Area, Font }
@@ -44,6 +45,7 @@ type Poster {
   badges: List<Badge>,  // One for each lane.
   interchanges: Set<StationId>,
   layout: Layout,
+  others: StationList,
   key: Key,
 }
 
@@ -150,9 +152,12 @@ fn Poster.new(railway: Network, runs: [Run], origin: StationId, changes: MaxChan
     Label(railway, planner, strip.places[at].station, has_dot: dotted.has(at))
   })
 
-  interchanges = Set.of(labels.filter_map(label => label.legs().first()?.end))
+  others =
+    StationList(railway, planner, if changes is none { [] } else { off_the_strip(railway, strip) })
+  printed = labels + others.labels
+  interchanges = Set.of(printed.filter_map(label => label.legs().first()?.end))
   badges = strip.lanes.map(lane => Badge(railway, lane.ride.service(runs)))
-  shown = badges + labels.flat_map(label => label.legs().map(leg => leg.badge))
+  shown = badges + printed.flat_map(label => label.legs().map(leg => leg.badge))
   services = Set.of(shown.map(badge => badge.service)).keys().sorted()
 
   prove every badge in shown { services.has(badge.service) }
@@ -166,17 +171,24 @@ fn Poster.new(railway: Network, runs: [Run], origin: StationId, changes: MaxChan
     interchanges,
     strip,
     labels,
+    others,
     badges,
   }
+}
+
+// The destinations that the strip doesn't show. Its first place is the poster's own station.
+fn off_the_strip(railway: Network, strip: Strip) -> List<StationId> {
+  on_strip = Set.of(strip.places.map(place => place.station))
+  railway.destinations.keys().filter(station => not on_strip.has(station))
 }
 
 fn Poster.document(self) -> Text {
   left = -@layout.pitch / 2
   header_width = origin_style.room_for(@origin) + title_gap + title_style.room_for(@title)
-  width = max(max(@layout.width - left, header_width), @key.column_width)
+  width = max(max(@layout.width - left, header_width), max(@others.min_width(), @key.column_width))
   panel = Area {
     x: left - margin,
-    y: @layout.height + key_gap,
+    y: @layout.height + @others.height(width) + key_gap,
     width: width + 2 * margin,
     height: @key.height(width) + 2 * key_gap,
   }
@@ -188,6 +200,7 @@ fn Poster.document(self) -> Text {
   for lane in 0..@strip.lanes.size { content.push(@halos(lane)) }
   for lane in 0..@strip.lanes.size { content.push(@lane(lane)) }
 
+  content.push(@others.draw(Point { x: left, y: @layout.height }, width))
   content.push(svg.rectangle("panel", panel, key_color))
   content.push(@key.draw(Point { x: left, y: panel.y + key_gap }, width))
   both_names = "{direction.marked(@origin.first)} / {direction.marked(@origin.second)}"

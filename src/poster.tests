@@ -1,12 +1,12 @@
-import ./model { Call, Leg, Plan, Plans, Wording }
+import ./model { Call, Chosen, Leg, Plan, Plans, Wording }
 import ./network_file
-import ./reading { Element, Plate, Sign, Symbol }
+import ./reading { Bounds, Element, Plate, Sign, Symbol }
 import ./runs { all_runs }
 import ./samples
 
-fn poster_of(origin: Str, lines: Str) -> Text {
+fn poster_of(origin: Str, lines: Str, changes: MaxChanges? = none) -> Text {
   railway = samples.railway(lines)
-  draw(railway, all_runs(railway), samples.station(origin))
+  draw(railway, all_runs(railway), samples.station(origin), changes)
 }
 
 test "the key names the services that leave or are changed to, once each, and no others" {
@@ -53,6 +53,43 @@ test "a white line can be seen on the white paper" {
   expect drawing.any(path => {
     path.get("d") == lane.get("d") and reading.contrast(path.get("stroke"), "#ffffff") >= 2.0
   })
+}
+
+// A shuttle from A to B, where there's a train for C to H.
+const feeder = """
+  track A B C D E F G H
+  service X a | b; stops A B
+  service L a | b; stops B C D E F G H
+
+  """
+
+fn column_sizes(poster: Str) -> List<Int> {
+  reading.listed(reading.elements(poster))
+    .chunks_by(sign => sign.rule.right)
+    .map(column => Int(column.size))
+}
+
+fn width_of(poster: Str) -> Int { reading.elements(poster)[0].int("width") }
+
+test "the list uses every column that fits, and doesn't widen the poster for more" {
+  var seen = List<List<Int>>()
+  for length in 1..90 {
+    lines = "{feeder}phrase title {"W".repeat(length)} | b"
+    poster = poster_of("A", lines, 1)
+    expect width_of(poster) == width_of(poster_of("A", lines))
+    seen.push_unique(column_sizes(poster))
+  }
+
+  expect seen == [[6], [3, 3], [2, 2, 2], [2, 2, 1, 1], [2, 1, 1, 1, 1], [1, 1, 1, 1, 1, 1]]
+}
+
+test "the poster is widened just enough for a long entry or heading, if it's printed" {
+  lines =
+    "{feeder}phrase {each("other-stations", "change-at")} {"W".repeat(60)} \{station} | \{station}"
+  drawing = reading.elements(poster_of("A", lines, 1))
+  texts = drawing.filter(element => element.get("class") is "heading" | "note")
+  expect texts.map(text => text.bounds().right).max() == reading.view(drawing).right - margin
+  expect poster_of("A", "{lines}; destinations A B", 1) == poster_of("A", feeder)
 }
 
 // Which station a sign is for. It has to have both names, whole.
@@ -136,6 +173,45 @@ fn check_note(
   }
 
   expect sign.arrow_count == services.size - 1
+}
+
+// The list is under its heading, between the strip and the key, in as many columns as fit.
+fn check_list(wording: Wording, drawing: [Element], listed: [Sign]) {
+  heading = reading.words_in(drawing, "heading", reading.view(drawing))
+  if listed.is_empty() {
+    expect heading.is_empty() and not drawing.any(element => element.is_a("divider"))
+    return
+  }
+
+  expect heading == wording.say(:other_stations)
+  divider = reading.area_of(drawing, "divider")
+  panel = reading.area_of(drawing, "panel")
+  expect drawing.all(element => {
+    not element.is_a("lane") or element.paint().all(piece => piece.bottom < divider.top)
+  })
+
+  texts = drawing.filter(element => {
+    element.get("class") is "heading" | "station" | "note" and element.int("y") > divider.top
+  })
+
+  expect texts.all(text => Bounds { ..divider, bottom: panel.top }.holds(text.bounds()))
+  expect texts.sorted_by(text => text.int("y"))[..heading.size].all(text => text.is_a("heading"))
+
+  columns = listed.chunks_by(sign => sign.rule.right).map(column => column.size)
+  expect columns.reversed().is_sorted() and columns[0] <= columns[columns.size - 1] + 1
+
+  lefts = listed.map(sign => sign.rule.right + 8)
+  entry_width = texts
+      .filter(text => not text.is_a("heading"))
+      .map(text => {
+        text.bounds().right
+          - (lefts.last_where(left => left <= text.int("x")) else panic("it's in no column"))
+      })
+      .max()
+    else panic("the list has no words")
+
+  room_for_another = (columns.size + 1) * entry_width + columns.size * 36
+  expect columns.size == listed.size or room_for_another > divider.right - divider.left
 }
 
 // Every dot at a journey's first change is highlighted, and nothing else on the strip is.
@@ -251,8 +327,13 @@ fn check_header(plans: [Plan], wording: Wording, origin: Int, drawing: [Element]
     == wording.say(if has_trains { :title } else { :no_trains })
 }
 
-fn check_every_poster(plans: [Plan], wording: Wording, changes: MaxChanges? = none) {
-  railway = network_file.parse(model.network_text(plans, wording))
+fn check_every_poster(
+  plans: [Plan],
+  wording: Wording,
+  changes: MaxChanges? = none,
+  chosen: [Int] = [],
+) {
+  railway = network_file.parse(model.network_text(plans, wording, chosen))
   runs = all_runs(railway)
   for origin in 0..model.station_count {
     drawing = reading.elements(draw(railway, runs, StationId(origin), changes))
@@ -265,8 +346,26 @@ fn check_every_poster(plans: [Plan], wording: Wording, changes: MaxChanges? = no
       check_note(plans, wording, origin, best, sign, has_dot: passed.has((sign, true)))
     }
 
-    check_halos(wording, drawing, signs)
-    check_key(plans, wording, drawing, signs)
+    listed = reading.listed(drawing)
+    destinations = if chosen.is_empty() {
+      List.filled_by(model.station_count, at => Int(at))
+    } else {
+      copy chosen
+    }
+
+    expect listed.map(sign => station_of(sign)) == destinations.filter(station => {
+      changes is not none
+        and not best[station].is_empty()
+        and not signs.any(sign => station_of(sign) == station)
+    })
+
+    for sign in listed {
+      check_note(plans, wording, origin, best, sign, has_dot: false)
+    }
+
+    check_list(wording, drawing, listed)
+    check_halos(wording, drawing, signs + listed)
+    check_key(plans, wording, drawing, signs + listed)
     check_nothing_is_covered(drawing)
     check_all_is_visible(drawing)
     check_shapes_stand_out(drawing)
@@ -292,9 +391,14 @@ test "and on a railway whose file lists little but the stops" {
   }
 }
 
-test "so does a poster with --changes" (plans: Plans, wording: Wording, changes: MaxChanges) {
+test "so does a poster with --changes" (
+  plans: Plans,
+  wording: Wording,
+  changes: MaxChanges,
+  chosen: Chosen,
+) {
   set_time_limit(120s)
-  check_every_poster(plans, wording, changes)
+  check_every_poster(plans, wording, changes, Set.of(chosen.map(at => Int(at))).keys())
 }
 
 test "and one on a railway of short services, whose journeys need several changes" {

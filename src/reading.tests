@@ -140,19 +140,34 @@ pub data Sign {
 }
 
 pub fn signs(drawing: [Element]) -> List<Sign> {
-  drawing.filter(element => element.is_a("rule")).map(element => {
-    rule = element.bounds()
-    names = texts_in(drawing, "station", around(rule.right, rule.top, rule.right, rule.top, 20))
-    area = note_area(drawing, rule)
-    Sign {
-      rule,
-      names: names.map(name => name.words()),
-      is_bold: names[0].get("font-weight") == "bold",
-      plates: plates_in(drawing, area),
-      arrow_count: arrow_count(drawing, area),
-      note: note_words(drawing, area),
-    }
+  drawing.filter(element => element.is_a("rule")).map(rule => sign_at(drawing, rule.bounds()))
+}
+
+// The list's entries, down each column and then to the right. They have no rules, so each is given
+// an empty one, where a rule would end.
+pub fn listed(drawing: [Element]) -> List<Sign> {
+  if not drawing.any(element => element.is_a("divider")) { return [] }
+
+  below = Bounds { ..view(drawing), top: area_of(drawing, "divider").bottom }
+  names = texts_in(drawing, "station", below).sorted_by(name => name.int("x"))
+  names.chunks(2).map(pair => {
+    x = pair[0].int("x") - 8
+    y = pair[0].int("y") + 3
+    sign_at(drawing, around(x, y, x, y, 0))
   })
+}
+
+fn sign_at(drawing: [Element], rule: Bounds) -> Sign {
+  names = texts_in(drawing, "station", around(rule.right, rule.top, rule.right, rule.top, 20))
+  area = note_area(drawing, rule)
+  Sign {
+    rule,
+    names: names.map(name => name.words()),
+    is_bold: names[0].get("font-weight") == "bold",
+    plates: plates_in(drawing, area),
+    arrow_count: arrow_count(drawing, area),
+    note: note_words(drawing, area),
+  }
 }
 
 // Counts a note's arrows. Each has to be between the next two badges, with its head at its right
