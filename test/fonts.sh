@@ -29,11 +29,25 @@ END
 
 "$PROGRAM" railway --out posters
 
+# The list has notes with up to three changes.
+cat railway - > longer <<'END'
+station H Ħal Għaxaq WWW | مطار
+station J Щ | j
+track E H J
+service MW Mm | Ww
+  stops E H
+service Ω Oo | Oo
+  stops H J
+phrase other-stations ДРУГИЕ СТАНЦИИ ЖЕЛЕЗНОЙ ДОРОГИ | WWW MMM www mmm
+END
+
+"$PROGRAM" longer --changes 3 --out lists
+
 {
   echo '<!doctype html><meta charset="utf-8"><style>.wide text { font-family: "DejaVu Sans" }</style>'
-  cat posters/*.svg
+  cat posters/*.svg lists/*.svg
   echo '<div class="wide">'
-  cat posters/*.svg
+  cat posters/*.svg lists/*.svg
   cat <<'END'
 </div><script>
 const touch = (a, b) =>
@@ -75,4 +89,4 @@ END
 
 timeout 120 chromium --headless --no-sandbox --disable-gpu --user-data-dir="$PWD/profile" \
   --dump-dom "file://$PWD/page.html" > measured 2> log || { cat log; exit 1; }
-grep -qF '14 posters, 0 faults' measured || { tail -c 2000 measured; exit 1; }
+grep -qF '32 posters, 0 faults' measured || { tail -c 2000 measured; exit 1; }

@@ -25,3 +25,13 @@ awk 'BEGIN {
 test "$(ls posters | wc -l)" -eq 2500
 grep -qF '>Change at Cyffordd 7<' posters/M57.svg
 test "$(tail -n 1 posters/M50.svg)" = '</svg>'
+
+# One poster that lists every other station.
+"$PROGRAM" railway --station B3-5 --changes 3 > whole.svg
+test "$(grep -c 'class="station".*>Village ' whole.svg)" -eq 2399
+
+# Every poster again, with 50 destinations.
+awk 'BEGIN { for (m = 0; m < 100; m += 2) print "destinations B" m "-" (1 + m % 24) }' >> railway
+"$PROGRAM" railway --changes 3 --out posters
+test "$(grep -lF '>Other stations<' posters/* | wc -l)" -eq 2500
+test "$(grep -lF '>Village 98-3<' posters/* | wc -l)" -eq 2500
