@@ -1,6 +1,10 @@
 // Works out how to get to a station: on a direct train, or else with as few changes as will do.
-import ./network { Network, ServiceId, StationId }
-import ./runs { Ride, Run, arrives, goes, is_ride, leaves }
+part proofs/changes
+
+import ./network { Network, ServiceId, StationId, Visit, can_travel, has_direct_train }
+import ./runs {
+  Ride, Run, are_runs_of, arrives, goes, is_ride, leaves, ride_is_offered, rides_are_journeys,
+}
 
 pub type MaxChanges = Int where 1 <= it <= 3
 
@@ -48,6 +52,10 @@ pub type Planner {
   pub readonly max_changes: MaxChanges,
   rounds: List<Round>,  // Where they can be after no trains, after one, after two and so on.
 }
+  claim @rounds.size == @max_changes + 2 and is_first_round(@rounds[0], @origin)
+  claim every trains in 1..@rounds.size {
+    is_next_round(@runs, @rounds[trains - 1], @rounds[trains])
+  }
 
 pub fn Planner.new(
   railway: Network,
@@ -67,8 +75,17 @@ pub fn Planner.new(
 
 // Finds the best way to each station with one more train. A tie goes to the first that's found.
 fn next_round(runs: [Run], before: Round) -> Round {
+  claim is_next_round(runs, before, result)
+
   var after: Round = List.filled(before.size, none)
-  for index in 0..runs.size { follow_run(runs, index, before, edit after) }
+  for index in 0..runs.size {
+    invariant is_sound(runs, before, after)
+    invariant every ride: Ride {
+      if ride.run < index { is_matched(runs, before, after, ride) }
+    }
+
+    follow_run(runs, index, before, edit after)
+  }
 
   after
 }
@@ -77,8 +94,34 @@ fn next_round(runs: [Run], before: Round) -> Round {
 data Rider { board: Size, effort: Effort }
 
 fn follow_run(runs: [Run], run: Size, before: Round, edit after: Round) {
+  proved require is_sound(runs, before, after)
+  claim is_sound(runs, before, after)
+  claim every ride: Ride {
+    if ride.run == run or is_matched(runs, before, old after, ride) {
+      is_matched(runs, before, after, ride)
+    }
+  }
+
+  visits = runs[run].visits
   var aboard: Rider? = none
-  for at, visit in runs[run].visits {
+  for at, visit in visits {
+    invariant is_sound(runs, before, after)
+    invariant every ride: Ride {
+      if (ride.run == run and ride.alight < at) or is_matched(runs, before, old after, ride) {
+        is_matched(runs, before, after, ride)
+      }
+    }
+
+    invariant if aboard is some(rider) {
+      effort_aboard(visits, before, rider.board, at) == rider.effort
+    }
+
+    invariant every board in 0..at {
+      if effort_aboard(visits, before, board, at) is some(effort) {
+        aboard is some(rider) and rider.effort <= effort
+      }
+    }
+
     if edit aboard is some(rider) {
       rider.effort = (rider.effort.0 + 1, rider.effort.1 + Int(visit.is_stop))
     }
@@ -101,6 +144,8 @@ pub fn Planner.advise(self, destination: StationId) -> Advice {
   // Nobody is told to change, or that there's no way, when a direct train would take them.
   claim every ride: Ride {
     if goes(@runs, ride, @origin, destination) { result is :direct }
+  } by {
+    journey_is_matched(self, [ride], destination)
   }
 
   claim if result is :direct {
@@ -112,19 +157,23 @@ pub fn Planner.advise(self, destination: StationId) -> Advice {
     2 <= rides.size <= @max_changes + 1 and connects(@runs, rides, @origin, destination)
   }
 
-  claim if result is :out_of_reach {
-    every other: List<Ride> {
-      if 1 <= other.size <= @max_changes + 1 { not connects(@runs, other, @origin, destination) }
+  claim every other: List<Ride> {
+    if 1 <= other.size <= @max_changes + 1 and connects(@runs, other, @origin, destination) {
+      result is not :out_of_reach
     }
+  } by {
+    journey_is_matched(self, other, destination)
   }
 
   // No other journey is better.
-  claim if result is :change(rides) {
-    every other: List<Ride> {
-      if other.size >= 1 and connects(@runs, other, @origin, destination) {
-        is_as_good(@runs, rides, other)
-      }
+  claim every other: List<Ride> {
+    if other.size >= 1
+        and connects(@runs, other, @origin, destination)
+        and result is :change(rides) {
+      is_as_good(@runs, rides, other)
     }
+  } by {
+    if other.size < @rounds.size { journey_is_matched(self, other, destination) }
   }
 
   changes = @rounds[1..].find_where(round => arrival_at(round, destination) is not none)
@@ -133,6 +182,10 @@ pub fn Planner.advise(self, destination: StationId) -> Advice {
 }
 
 fn Planner.journey_to(self, station: StationId, trains: Size) -> List<Ride> {
+  proved require trains < @rounds.size and arrival_at(@rounds[trains], station) is not none
+  claim result.size == trains and connects(@runs, result, @origin, station)
+  claim arrival_at(@rounds[trains], station)?.effort == (distance(result), stops(@runs, result))
+
   last = arrival_at(@rounds[trains], station)?.last_ride else return []
   @journey_to(last.start(@runs), trains - 1) + [last]
 }

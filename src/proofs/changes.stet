@@ -1,0 +1,112 @@
+// What holds of each round of the search, and lemmas that tie the rounds to whole journeys.
+part of changes
+
+// The effort of someone who got on a train at `board`, once it has made the visits before `next`.
+spec fn effort_aboard(visits: [Visit], before: Round, board: Int, next: Int) -> (Int, Int)? {
+  if not (0 <= board < next <= visits.size and visits[board].is_stop) { return none }
+  waiting = try arrival_at(before, visits[board].station)
+  stop_count = visits[board + 1..next].count(visit => visit.is_stop)
+  (waiting.effort.0 + next - 1 - board, waiting.effort.1 + stop_count)
+}
+
+spec fn effort_after(runs: [Run], before: Round, ride: Ride) -> (Int, Int)? {
+  if not is_ride(runs, ride) { return none }
+  effort_aboard(runs[ride.run].visits, before, ride.board, ride.alight + 1)
+}
+
+// Whether each arrival is one ride on from an arrival in the round before.
+spec fn is_sound(runs: [Run], before: Round, after: Round) -> Bool {
+  every station: StationId {
+    if arrival_at(after, station) is some(arrival) {
+      arrival.last_ride is some(ride)
+        and arrives(runs, ride, station)
+        and effort_after(runs, before, ride) == arrival.effort
+    }
+  }
+}
+
+// Whether a ride is no better than the way that's been found to its end.
+spec fn is_matched(runs: [Run], before: Round, after: Round, ride: Ride) -> Bool {
+  effort = effort_after(runs, before, ride) else return true
+  arrival_at(after, runs[ride.run].visits[ride.alight].station) is some(best)
+    and best.effort <= effort
+}
+
+spec fn is_next_round(runs: [Run], before: Round, after: Round) -> Bool {
+  is_sound(runs, before, after) and every ride: Ride { is_matched(runs, before, after, ride) }
+}
+
+spec fn is_first_round(round: Round, origin: StationId) -> Bool {
+  every station: StationId {
+    arrival_at(round, station)
+      == if station == origin { some(Arrival { effort: (0, 0), last_ride: none }) } else { none }
+  }
+}
+
+// The round for a journey's number of trains has a way there that's at least as good.
+proof fn journey_is_matched(planner: Planner, rides: [Ride], to: StationId) {
+  require rides.size < planner.rounds.size, connects(planner.runs, rides, planner.origin, to)
+  claim arrival_at(planner.rounds[rides.size], to) is some(best)
+    and best.effort <= (distance(rides), stops(planner.runs, rides))
+
+  last = rides.last() else return
+  earlier = rides[..rides.size - 1]
+  journey_is_matched(planner, earlier, planner.runs[last.run].visits[last.board].station)
+  prove is_matched(planner.runs, planner.rounds[earlier.size], planner.rounds[rides.size], last)
+}
+
+// Any way to travel on the services is a journey on the runs.
+pub proof fn travel_has_rides(
+  railway: Network,
+  runs: [Run],
+  from: StationId,
+  to: StationId,
+  trains: Int,
+) {
+  require are_runs_of(runs, railway), runs.size <= 1 << 48, 0 <= trains <= 4
+  require can_travel(railway, from, to, trains)
+  claim any rides: List<Ride> { rides.size == trains and connects(runs, rides, from, to) }
+
+  if trains == 0 {
+    prove connects(runs, [], from, to)
+    return
+  }
+
+  rides_are_journeys(railway, runs)
+  prove every change: StationId {
+    if has_direct_train(railway, change, to) and can_travel(railway, from, change, trains - 1) {
+      any rides: List<Ride> { rides.size == trains and connects(runs, rides, from, to) }
+    }
+  } by {
+    travel_has_rides(railway, runs, from, change, trains - 1)
+    prove every earlier: List<Ride> {
+      every last: Ride {
+        if earlier.size == trains - 1
+            and connects(runs, earlier, from, change)
+            and goes(runs, last, change, to) {
+          any rides: List<Ride> { rides.size == trains and connects(runs, rides, from, to) }
+        }
+      }
+    } by {
+      prove connects(runs, earlier + [last], from, to)
+    }
+  }
+}
+
+// And any journey on the runs is a way to travel on the services.
+pub proof fn rides_are_travel(
+  railway: Network,
+  runs: [Run],
+  rides: [Ride],
+  from: StationId,
+  to: StationId,
+) {
+  require are_runs_of(runs, railway), connects(runs, rides, from, to)
+  claim can_travel(railway, from, to, rides.size)
+
+  last = rides.last() else return
+  change = runs[last.run].visits[last.board].station
+  ride_is_offered(railway, runs, last, change, to)
+  rides_are_travel(railway, runs, rides[..rides.size - 1], from, change)
+  prove has_direct_train(railway, change, to)
+}
