@@ -1,7 +1,9 @@
 // Works out how to get to a station: on a direct train, or else with as few changes as will do.
 part proofs/changes
 
-import ./network { Network, ServiceId, StationId, Visit, can_travel, has_direct_train }
+import ./network {
+  Network, ServiceId, StationId, Visit, can_travel, has_direct_train, is_within_reach,
+}
 import ./runs {
   Ride, Run, are_runs_of, arrives, goes, is_ride, leaves, ride_is_offered, rides_are_journeys,
 }
@@ -165,6 +167,14 @@ pub fn Planner.advise(self, destination: StationId) -> Advice {
     journey_is_matched(self, other, destination)
   }
 
+  // Its first change isn't where the traveler is already.
+  claim if result is :change(rides) { not arrives(@runs, rides[0], @origin) } by {
+    if result is :change(rides) and arrives(@runs, rides[0], @origin) {
+      rest_connects(@runs, rides, @origin, destination)
+      journey_is_matched(self, rides[1..], destination)
+    }
+  }
+
   // No other journey is better.
   claim every other: List<Ride> {
     if other.size >= 1
@@ -179,6 +189,10 @@ pub fn Planner.advise(self, destination: StationId) -> Advice {
   changes = @rounds[1..].find_where(round => arrival_at(round, destination) is not none)
     else return :out_of_reach
   if changes == 0 { :direct } else { :change(@journey_to(destination, changes + 1)) }
+}
+
+pub fn Planner.reaches(self, destination: StationId) -> Bool {
+  @rounds[1..].any(round => arrival_at(round, destination) is not none)
 }
 
 fn Planner.journey_to(self, station: StationId, trains: Size) -> List<Ride> {

@@ -1,11 +1,11 @@
 // What's written beside a station: its names and, if no line has a dot there, how to get to it.
 import markup
-import ./changes { Planner }
+import ./changes { Planner, rides_follow_on, travels_have_rides }
 import ./layout { Extent, Point }
 import ./network {
   Names, Network, ServiceId, StationId, can_travel, carries, has_direct_train, is_within_reach,
 }
-import ./runs { are_runs_of, offer_has_ride, rides_are_journeys }
+import ./runs { Ride, Run, are_runs_of, offer_has_ride, ride_is_offered, rides_are_journeys }
 import ./style { Badge, NameStyle, ink, is_true_badge, soft_ink }
 import ./svg { Font }
 
@@ -85,6 +85,13 @@ pub spec fn is_good_advice(
   }
 }
 
+// Whether a journey with changes begins with a train from this station to another.
+pub spec fn starts_from(label: Label, railway: Network, origin: StationId) -> Bool {
+  leg = label.legs().first() else return true
+  service = railway.services.get(Int(leg.badge.service)) else return false
+  leg.end != origin and carries(service, origin, leg.end)
+}
+
 pub fn Label.new(railway: Network, planner: Planner, station: StationId, has_dot: Bool) -> Label {
   proved require are_runs_of(planner.runs, railway)
   claim result.names == railway.stations[station].names
@@ -92,6 +99,8 @@ pub fn Label.new(railway: Network, planner: Planner, station: StationId, has_dot
   claim if result.note is some(note) {
     is_good_advice(note.journey, railway, planner.origin, station, planner.max_changes)
   }
+
+  claim starts_from(result, railway, planner.origin)
 
   // The phrases name the stations where the badges meet, in order.
   claim if result.note is some(note) {
@@ -114,8 +123,6 @@ pub fn Label.new(railway: Network, planner: Planner, station: StationId, has_dot
       }
   }
 
-  proof rides_are_journeys(railway, planner.runs)
-
   // A train that turns back may run through the origin, and nobody needs advice to get there.
   note = if has_dot or station == planner.origin {
     none
@@ -128,6 +135,10 @@ pub fn Label.new(railway: Network, planner: Planner, station: StationId, has_dot
 
 fn note_for(railway: Network, planner: Planner, destination: StationId) -> Note {
   proved require are_runs_of(planner.runs, railway)
+  claim is_good_advice(result.journey, railway, planner.origin, destination, planner.max_changes)
+
+  proof rides_are_journeys(railway, planner.runs)
+  proof travels_have_rides(railway, planner.runs, planner.origin, destination)
 
   match planner.advise(destination) {
     :direct => {
@@ -136,16 +147,47 @@ fn note_for(railway: Network, planner: Planner, destination: StationId) -> Note 
     }
     :out_of_reach => Note { journey: :out_of_reach, phrases: [railway.phrases.say(:no_direct)] }
     :change(rides) => {
-      legs = rides.map(ride => Leg {
-        badge: Badge(railway, ride.service(planner.runs)),
-        end: ride.end(planner.runs),
-      })
+      legs = legs_of(railway, planner.runs, rides)
+      prove not has_direct_train(railway, planner.origin, destination)
+      prove every trains in 1..legs.size {
+        not can_travel(railway, planner.origin, destination, trains)
+      }
+
+      prove works(legs, railway, planner.origin, destination) by {
+        rides_follow_on(planner.runs, rides, planner.origin, destination)
+        prove every at, leg in legs {
+          carries(
+            railway.services[leg.badge.service],
+            if at == 0 { planner.origin } else { legs[at - 1].end },
+            leg.end,
+          )
+        } by {
+          ride_is_offered(
+            railway,
+            planner.runs,
+            rides[at],
+            if at == 0 { planner.origin } else { legs[at - 1].end },
+            leg.end,
+          )
+        }
+      }
 
       phrases =
         legs[..legs.size - 1].map(leg => railway.phrases.change_at(railway.stations[leg.end].names))
       Note { journey: :change(legs), phrases }
     }
   }
+}
+
+fn legs_of(railway: Network, runs: [Run], rides: [Ride]) -> List<Leg> {
+  claim result.size == rides.size
+  claim every at, ride in rides {
+    result[at].badge.service == runs[ride.run].service
+      and is_true_badge(result[at].badge, railway)
+      and result[at].end == runs[ride.run].visits[ride.alight].station
+  }
+
+  rides.map(ride => Leg { badge: Badge(railway, ride.service(runs)), end: ride.end(runs) })
 }
 
 fn direct_badges(railway: Network, planner: Planner, destination: StationId) -> List<Badge> {
@@ -167,6 +209,11 @@ fn direct_badges(railway: Network, planner: Planner, destination: StationId) -> 
 
 // The trains of the note's journey, if it has a change.
 pub fn Label.legs(self) -> [Leg] {
+  claim match @note?.journey {
+    some(:change(legs)) => result == legs
+    else => result.is_empty()
+  }
+
   if @note is some(Note { journey: :change(legs), .. }) { legs } else { [] }
 }
 

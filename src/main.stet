@@ -13,7 +13,7 @@ data Options {
   network: cli.File,     // the file of stations, tracks and services
   station: Text?,        // draw only this station, and print it unless there's an --out
   out: cli.File?,        // save each poster in this folder, as CODE.svg
-  changes: MaxChanges?,  // also list the stations that 1, 2 or 3 changes reach
+  changes: MaxChanges?,  // also list the stations that up to N changes reach
 } where station is not none or out is not none, "give --out, --station or both"
 
 Options is cli.Cli {

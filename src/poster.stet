@@ -3,12 +3,16 @@ import markup
 import ./changes { MaxChanges, Planner }
 import ./direction
 import ./key { Key, explains }
-import ./label { Label, Note, is_good_advice }
+import ./label { Label, Note, is_good_advice, starts_from }
 import ./layout { Layout, Point, Turn }
-import ./network { Names, Network, StationId, carries, has_direct_train }
+import ./network {
+  Names, Network, ServiceId, StationId, carries, has_direct_train, is_within_reach,
+}
 import ./runs { Run, are_runs_of, offer_has_ride }
 import ./station_list { StationList }
-import ./strip { Strip, dot_is_offered, dotted_is_direct, has_dot_at, is_dotted, is_true_lane }
+import ./strip {
+  Strip, dot_is_offered, dotted_is_direct, has_dot_at, is_dotted, is_on_strip, is_true_lane,
+}
 import ./style { Badge, NameStyle, ink, is_true_badge, rule_color, white, yellow }
 import ./svg { Area, Font }
 
@@ -61,6 +65,16 @@ spec fn shows_stop(poster: Poster, service: Int, station: StationId) -> Bool {
     poster.badges.get(at) is some(badge)
       and Int(badge.service) == service
       and has_dot_at(poster.strip.places, lane, station)
+  }
+}
+
+spec fn all_labels(poster: Poster) -> [Label] { poster.labels + poster.others.labels }
+
+// Whether a service is on a lane, or is one of the trains of a journey with changes.
+spec fn has_badge(lanes: [Badge], labels: [Label], id: ServiceId) -> Bool {
+  is_on_lane = any badge in lanes { badge.service == id }
+  is_on_lane or any label in labels {
+    any leg in label.legs() { leg.badge.service == id }
   }
 }
 
@@ -124,12 +138,44 @@ fn Poster.new(railway: Network, runs: [Run], origin: StationId, changes: MaxChan
     (result.labels[at].note is none) == (is_dotted(result.strip, at) or place.station == origin)
   }
 
+  // With --changes, the list has just the other destinations in reach that aren't on the strip,
+  // once each. Without it, the list is empty.
+  claim every station: StationId {
+    result.others.stations.has(station)
+      == (changes is some(max_changes)
+        and railway.destinations.has(station)
+        and station != origin
+        and not is_on_strip(result.strip, station)
+        and is_within_reach(railway, origin, station, max_changes))
+  }
+
+  claim every station: StationId { result.others.stations.count_of(station) <= 1 }
+
+  // No entry has a direct train, since that would be on the strip.
+  claim every station in result.others.stations { not has_direct_train(railway, origin, station) }
+
+  // The entries have their names, order and advice from StationList.new.
+  claim if changes is some(max_changes) {
+    result.others == StationList(
+      railway,
+      Planner(railway, runs, origin, max_changes),
+      result.strip,
+      railway.destinations,
+    )
+  }
+
   // A traveler who is told to change can find the first change: it's a dot on the first train's
-  // line, and it's highlighted.
-  claim every label in result.labels {
+  // line. Just those stations are highlighted.
+  claim every station in result.interchanges {
+    any label in all_labels(result) { label.legs().first()?.end == station }
+  }
+
+  claim every label in all_labels(result) {
     if label.legs().first() is some(leg) {
       shows_stop(result, Int(leg.badge.service), leg.end) and result.interchanges.has(leg.end)
     }
+  } by {
+    prove starts_from(label, railway, origin)
   }
 
   // One who is pointed to a direct train can find it: a line with that badge has the station's dot.
@@ -137,12 +183,15 @@ fn Poster.new(railway: Network, runs: [Run], origin: StationId, changes: MaxChan
     if result.labels[at].note is some(Note { journey: :direct(badges), .. }) {
       every badge in badges { shows_stop(result, Int(badge.service), place.station) }
     }
+  } by {
+    prove place.station != origin
+    prove Int(badge.service) < railway.services.size
+      and carries(railway.services[badge.service], origin, place.station)
   }
 
-  // The key explains every badge. A direct train's is one of the lines'.
-  claim every badge in result.badges { explains(result.key, railway, badge.service) }
-  claim every label in result.labels {
-    every leg in label.legs() { explains(result.key, railway, leg.badge.service) }
+  // The key explains every badge, and no other service. A direct train's is one of the lines'.
+  claim every id: ServiceId {
+    explains(result.key, railway, id) == has_badge(result.badges, all_labels(result), id)
   }
 
   strip = Strip(runs, origin)
@@ -152,15 +201,14 @@ fn Poster.new(railway: Network, runs: [Run], origin: StationId, changes: MaxChan
     Label(railway, planner, strip.places[at].station, has_dot: dotted.has(at))
   })
 
-  others =
-    StationList(railway, planner, if changes is none { [] } else { off_the_strip(railway, strip) })
+  destinations = if changes is none { Set<StationId>() } else { railway.destinations }
+  others = StationList(railway, planner, strip, destinations)
   printed = labels + others.labels
-  interchanges = Set.of(printed.filter_map(label => label.legs().first()?.end))
+  prove is_on_strip(strip, origin)
+  prove every label in printed { starts_from(label, railway, origin) }
+  interchanges = first_changes(printed)
   badges = strip.lanes.map(lane => Badge(railway, lane.ride.service(runs)))
-  shown = badges + printed.flat_map(label => label.legs().map(leg => leg.badge))
-  services = Set.of(shown.map(badge => badge.service)).keys().sorted()
-
-  prove every badge in shown { services.has(badge.service) }
+  services = services_on(badges, printed)
 
   pitch = (badges.map(badge => badge.width()).max() else 0) + lane_gap
   Poster {
@@ -176,10 +224,26 @@ fn Poster.new(railway: Network, runs: [Run], origin: StationId, changes: MaxChan
   }
 }
 
-// The destinations that the strip doesn't show. Its first place is the poster's own station.
-fn off_the_strip(railway: Network, strip: Strip) -> List<StationId> {
-  on_strip = Set.of(strip.places.map(place => place.station))
-  railway.destinations.keys().filter(station => not on_strip.has(station))
+fn first_changes(labels: [Label]) -> Set<StationId> {
+  claim every station: StationId {
+    result.has(station) == any label in labels { label.legs().first()?.end == station }
+  }
+
+  Set.of(labels.filter_map(label => label.legs().first()?.end))
+}
+
+// The services of the lanes and of the journeys, in the file's order.
+fn services_on(badges: [Badge], labels: [Label]) -> List<ServiceId> {
+  claim every id: ServiceId { result.has(id) == has_badge(badges, labels, id) }
+
+  var services = Set.of(badges.map(badge => badge.service))
+  for at, label in labels {
+    invariant every id: ServiceId { services.has(id) == has_badge(badges, labels[..at], id) }
+
+    services.extend(label.legs().map(leg => leg.badge.service))
+  }
+
+  services.keys().sorted()
 }
 
 fn Poster.document(self) -> Text {

@@ -1,10 +1,11 @@
 // The list below the strip, of the stations that are reached by changing.
 import markup
-import ./changes { Planner }
-import ./label { Label }
+import ./changes { Planner, reach_is_travel }
+import ./label { Label, starts_from }
 import ./layout { Extent, Point }
 import ./network { Names, Network, StationId, is_within_reach }
 import ./runs { are_runs_of }
+import ./strip { Strip, is_on_strip }
 import ./style { NameStyle, rule_color }
 import ./svg { Area, Font }
 
@@ -29,19 +30,47 @@ pub type StationList {
   extents: List<Extent>,             // One for each label.
 }
 
-// Lists those of the wanted stations that can be reached, in the order given.
-pub fn StationList.new(railway: Network, planner: Planner, wanted: [StationId]) -> StationList {
+// Lists the destinations that can be reached and aren't on the strip, in the order given.
+pub fn StationList.new(
+  railway: Network,
+  planner: Planner,
+  strip: Strip,
+  destinations: Set<StationId>,
+) -> StationList {
   proved require are_runs_of(planner.runs, railway)
-  claim result.stations == wanted.filter(
-    station => is_within_reach(railway, planner.origin, station, planner.max_changes)
-  )
+  claim result.stations == destinations.keys().filter(station => {
+    not is_on_strip(strip, station)
+      and is_within_reach(railway, planner.origin, station, planner.max_changes)
+  })
 
+  claim every station: StationId {
+    result.stations.has(station)
+      == (destinations.has(station)
+        and not is_on_strip(strip, station)
+        and is_within_reach(railway, planner.origin, station, planner.max_changes))
+  }
+
+  claim every station: StationId { result.stations.count_of(station) <= 1 }
+
+  // Each entry has its own station's names and advice.
   claim result.labels.size == result.stations.size
   claim every at, station in result.stations {
     result.labels[at] == Label(railway, planner, station, false)
   }
 
-  stations = wanted.filter(station => planner.advise(station) is not :out_of_reach)
+  claim every label in result.labels { starts_from(label, railway, planner.origin) }
+
+  on_strip = Set.of(strip.places.map(place => place.station))
+  prove every station: StationId { on_strip.has(station) == is_on_strip(strip, station) }
+  prove every station: StationId {
+    planner.reaches(station)
+      == is_within_reach(railway, planner.origin, station, planner.max_changes)
+  } by {
+    reach_is_travel(railway, planner, station)
+  }
+
+  stations =
+    destinations.keys().filter(station => not on_strip.has(station) and planner.reaches(station))
   labels = stations.map(station => Label(railway, planner, station, has_dot: false))
   StationList {
     heading: railway.phrases.say(:other_stations),

@@ -44,6 +44,10 @@ pub spec fn is_dotted(strip: Strip, place: Size) -> Bool {
   any lane in strip.lanes { lane.marks.has(Mark { place, has_dot: true }) }
 }
 
+pub spec fn is_on_strip(strip: Strip, station: StationId) -> Bool {
+  any place in strip.places { place.station == station }
+}
+
 // Whether a lane is a true picture of a train that leaves the origin.
 pub spec fn is_true_lane(places: [Place], lane: Lane, runs: [Run], origin: StationId) -> Bool {
   Ride { run, board, alight } = lane.ride
@@ -53,6 +57,7 @@ pub spec fn is_true_lane(places: [Place], lane: Lane, runs: [Run], origin: Stati
 }
 
 pub fn Strip.new(runs: [Run], origin: StationId) -> Strip {
+  claim result.places.first()?.station == origin
   claim result.lanes.map(lane => lane.ride) == departures(runs, origin)
   claim every lane in result.lanes { is_true_lane(result.places, lane, runs, origin) }
 

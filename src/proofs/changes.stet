@@ -56,7 +56,7 @@ proof fn journey_is_matched(planner: Planner, rides: [Ride], to: StationId) {
 }
 
 // Any way to travel on the services is a journey on the runs.
-pub proof fn travel_has_rides(
+proof fn travel_has_rides(
   railway: Network,
   runs: [Run],
   from: StationId,
@@ -93,20 +93,70 @@ pub proof fn travel_has_rides(
   }
 }
 
-// And any journey on the runs is a way to travel on the services.
-pub proof fn rides_are_travel(
-  railway: Network,
-  runs: [Run],
-  rides: [Ride],
-  from: StationId,
-  to: StationId,
-) {
-  require are_runs_of(runs, railway), connects(runs, rides, from, to)
-  claim can_travel(railway, from, to, rides.size)
+// The same, for each number of trains that a journey may have.
+pub proof fn travels_have_rides(railway: Network, runs: [Run], from: StationId, to: StationId) {
+  require are_runs_of(runs, railway), runs.size <= 1 << 48
+  claim every trains in 1..=4 {
+    if can_travel(railway, from, to, trains) {
+      any rides: List<Ride> { rides.size == trains and connects(runs, rides, from, to) }
+    }
+  } by {
+    travel_has_rides(railway, runs, from, to, trains)
+  }
+}
+
+// Each arrival that's found is a way to travel on the services.
+proof fn arrival_is_travel(railway: Network, planner: Planner, to: StationId, trains: Size) {
+  require are_runs_of(planner.runs, railway), trains < planner.rounds.size
+  require arrival_at(planner.rounds[trains], to) is not none
+  claim can_travel(railway, planner.origin, to, trains)
+
+  if trains == 0 { return }
+  last = arrival_at(planner.rounds[trains], to)?.last_ride else return
+  change = planner.runs[last.run].visits[last.board].station
+  ride_is_offered(railway, planner.runs, last, change, to)
+  arrival_is_travel(railway, planner, change, trains - 1)
+  prove has_direct_train(railway, change, to)
+}
+
+pub proof fn reach_is_travel(railway: Network, planner: Planner, to: StationId) {
+  require are_runs_of(planner.runs, railway)
+  claim planner.reaches(to) == is_within_reach(railway, planner.origin, to, planner.max_changes)
+
+  travels_have_rides(railway, planner.runs, planner.origin, to)
+  prove every rides: List<Ride> {
+    if 1 <= rides.size < planner.rounds.size and connects(planner.runs, rides, planner.origin, to) {
+      planner.reaches(to)
+    }
+  } by {
+    journey_is_matched(planner, rides, to)
+  }
+
+  if planner.rounds[1..].find_where(round => arrival_at(round, to) is not none) is some(changes) {
+    arrival_is_travel(railway, planner, to, changes + 1)
+  }
+}
+
+// Each ride of a journey begins where the one before it ends.
+pub proof fn rides_follow_on(runs: [Run], rides: [Ride], from: StationId, to: StationId) {
+  require connects(runs, rides, from, to)
+  claim every ride in rides { is_ride(runs, ride) }
+  claim if rides.first() is some(first) { leaves(runs, first, from) }
+  claim every at in 1..rides.size {
+    arrives(runs, rides[at - 1], runs[rides[at].run].visits[rides[at].board].station)
+  }
 
   last = rides.last() else return
-  change = runs[last.run].visits[last.board].station
-  ride_is_offered(railway, runs, last, change, to)
-  rides_are_travel(railway, runs, rides[..rides.size - 1], from, change)
-  prove has_direct_train(railway, change, to)
+  rides_follow_on(runs, rides[..rides.size - 1], from, runs[last.run].visits[last.board].station)
+}
+
+// A journey whose first ride comes back could do without it.
+proof fn rest_connects(runs: [Run], rides: [Ride], from: StationId, to: StationId) {
+  require connects(runs, rides, from, to), rides.size >= 1, arrives(runs, rides[0], from)
+  claim connects(runs, rides[1..], from, to)
+
+  if rides.size == 1 { return }
+  last = rides[rides.size - 1]
+  rest_connects(runs, rides[..rides.size - 1], from, runs[last.run].visits[last.board].station)
+  prove rides[1..][..rides.size - 2] == rides[..rides.size - 1][1..]
 }
