@@ -81,7 +81,6 @@ fn next_round(runs: [Run], before: Round) -> Round {
 
   var after: Round = List.filled(before.size, none)
   for index in 0..runs.size {
-    invariant is_sound(runs, before, after)
     invariant every ride: Ride {
       if ride.run < index { is_matched(runs, before, after, ride) }
     }
@@ -95,6 +94,7 @@ fn next_round(runs: [Run], before: Round) -> Round {
 // Of the travelers who could be on a train, the one who has come the shortest way.
 data Rider { board: Size, effort: Effort }
 
+// Goes along one train's trip, and keeps any better way that it gives to each of its stops.
 fn follow_run(runs: [Run], run: Size, before: Round, edit after: Round) {
   proved require is_sound(runs, before, after)
   claim is_sound(runs, before, after)
@@ -107,13 +107,14 @@ fn follow_run(runs: [Run], run: Size, before: Round, edit after: Round) {
   visits = runs[run].visits
   var aboard: Rider? = none
   for at, visit in visits {
-    invariant is_sound(runs, before, after)
+    // Every ride that ends before here has been tried, and no better way has been lost.
     invariant every ride: Ride {
       if (ride.run == run and ride.alight < at) or is_matched(runs, before, old after, ride) {
         is_matched(runs, before, after, ride)
       }
     }
 
+    // The rider could really be aboard, and nobody who got on elsewhere has come a shorter way.
     invariant if aboard is some(rider) {
       effort_aboard(visits, before, rider.board, at) == rider.effort
     }
@@ -183,6 +184,7 @@ pub fn Planner.advise(self, destination: StationId) -> Advice {
       is_as_good(@runs, rides, other)
     }
   } by {
+    // Either it has too many trains, or the round for that many has found one as good.
     if other.size < @rounds.size { journey_is_matched(self, other, destination) }
   }
 

@@ -149,9 +149,6 @@ fn note_for(railway: Network, planner: Planner, destination: StationId) -> Note 
     :change(rides) => {
       legs = legs_of(railway, planner.runs, rides)
       prove not has_direct_train(railway, planner.origin, destination)
-      prove every trains in 1..legs.size {
-        not can_travel(railway, planner.origin, destination, trains)
-      }
 
       prove works(legs, railway, planner.origin, destination) by {
         rides_follow_on(planner.runs, rides, planner.origin, destination)

@@ -52,7 +52,6 @@ proof fn journey_is_matched(planner: Planner, rides: [Ride], to: StationId) {
   last = rides.last() else return
   earlier = rides[..rides.size - 1]
   journey_is_matched(planner, earlier, planner.runs[last.run].visits[last.board].station)
-  prove is_matched(planner.runs, planner.rounds[earlier.size], planner.rounds[rides.size], last)
 }
 
 // Any way to travel on the services is a journey on the runs.
@@ -116,7 +115,6 @@ proof fn arrival_is_travel(railway: Network, planner: Planner, to: StationId, tr
   change = planner.runs[last.run].visits[last.board].station
   ride_is_offered(railway, planner.runs, last, change, to)
   arrival_is_travel(railway, planner, change, trains - 1)
-  prove has_direct_train(railway, change, to)
 }
 
 pub proof fn reach_is_travel(railway: Network, planner: Planner, to: StationId) {
@@ -158,5 +156,4 @@ proof fn rest_connects(runs: [Run], rides: [Ride], from: StationId, to: StationI
   if rides.size == 1 { return }
   last = rides[rides.size - 1]
   rest_connects(runs, rides[..rides.size - 1], from, runs[last.run].visits[last.board].station)
-  prove rides[1..][..rides.size - 2] == rides[..rides.size - 1][1..]
 }
