@@ -8,6 +8,11 @@ get there directly, or else where to change.
     stet build
     tmp/main examples/valleys.txt --out tmp/posters          # saves CODE.svg for every station
     tmp/main examples/valleys.txt --station CAN > tmp/CAN.svg  # prints one
+    tmp/main examples/valleys.txt --changes 2 --out tmp/posters
+
+With `--changes N`, where N is 1, 2 or 3, a journey may have up to N changes. The poster then also
+lists, below the strip, the other stations that can be reached, each with its best journey. Without
+it there's no list, and a journey has at most one change.
 
 It exits with 1 for a mistake in the network file, and names the line, or for a file with no stations.
 It exits with 2 for a wrong command line or a file that can't be read, and with 3 if it can't write a
@@ -40,7 +45,8 @@ It's UTF-8 text. Indentation and blank lines don't matter, and a line that begin
 | `color #rrggbb` | Its color, in place of one from the palette. A second `color` line is refused, even if it's the same. |
 | `one-way` | It runs only in the listed direction. Otherwise it runs both ways. |
 | `circular` | It ends where it begins, and passengers can stay on past there. |
-| `phrase KEY WORDS \| WORDS` | Translates the poster's own words, which are otherwise English. The keys are `title`, `no-trains`, `stops`, `passes`, `change-here`, `change-at`, `no-direct` and `direct`. |
+| `destinations CODE CODE …` | The stations that `--changes` may list, in order, on as many lines as you like. None can be repeated. With no such line, every station is a destination, in the file's order. |
+| `phrase KEY WORDS \| WORDS` | Translates the poster's own words, which are otherwise English. The keys are `title`, `no-trains`, `stops`, `passes`, `change-here`, `change-at`, `no-direct`, `direct` and `other-stations`. |
 
 ## What's proved, and what's tested
 
@@ -60,31 +66,38 @@ Proved, for every railway:
 - **Direct trains.** A note is "Direct train" just when some train goes there directly, so it's never
   a change then. It has the badges of just the services that do, once each and in the file's order,
   and each of those has a line with a dot at that station.
-- **Changes.** The first badge's service goes from here to the station that the note names, and has
-  a dot there. The second's goes from there to the destination. No other single change passes fewer
-  stations, or as many with fewer stops. "No direct train" is only said when no single change works.
-- **The key** pairs the badge of each service on a line or in a note with that service's names.
+- **Journeys.** Each badge's service goes from here, or from the change before it, to the next change
+  that the note names, and the last goes to the destination. There are no more changes than allowed.
+  No other journey has fewer, or as many and passes fewer stations, or ties on both and makes fewer
+  stops. "No direct train" is only said when no journey with the allowed changes works.
+- **First changes.** Each has a dot on a line of the first badge's service, and just those stations
+  are chosen to be highlighted.
+- **The list.** With `--changes N`, it has just the destinations that at most N changes reach, other
+  than this station and those on the strip, once each and in order. Each has its own names and a
+  journey with a change. Without `--changes`, it's empty.
+- **The key** has just the services that are on a line or in a note, and pairs each one's badge with
+  its names.
 
-Those proofs start from the tracks and each service's list of stops, once they've been read. They end
-at the `Poster` value, which holds what the poster says, before any of it is placed or drawn. They
-cover the calls that return, so they don't rule out a crash.
+Those proofs start from the tracks, each service's list of stops and the destinations, once they've
+been read. They end at the `Poster` value, which holds what the poster says, before any of it is
+placed or drawn. They cover the calls that return, so they don't rule out a crash.
 
 Checked at run time: a color is #rrggbb, a route has at least two stations, and a circular one ends
 where it begins.
 
 Only tested:
-- Reading the file, and what's refused in it.
+- Reading the file and the command line, and what's refused in them.
 - That the way between two stops is the shortest, and is refused only for a tie or a missing track.
-- Which of two equally good changes is chosen.
+- Which of two equally good journeys is chosen.
 - The wording of the title, the notes and the key's symbols, and putting a station's names into the
   `change-at` phrase.
 - The picture. The tests read generated posters back from their SVG, by what's drawn where, and
   compare the dots, the order, the colors, the names and which are bold, the direct trains, the best
-  changes, the highlights and the key with a plain model. Those railways have seven stations and up
-  to six services, with stations left for the program to find, and colors and phrases of their own.
-  The tests also check that no text or dot is covered, that each text, line, dot and badge stands
-  out whatever the service's color, and that no lines cross. Which way is the trunk has only a few
-  examples.
+  journeys, the list, the highlights and the key with a plain model. Those railways have seven
+  stations and up to six services, with stations left for the program to find, and colors, phrases
+  and destinations of their own. The tests also check that no text or dot is covered, that each
+  text, line, dot and badge stands out whatever the service's color, that no lines cross, and that
+  the list has as many columns as fit. Which way is the trunk has only a few examples.
 - That names fit. They're never cut or wrapped, but the room for them is a generous estimate, since
   the viewer picks the font. Tests in Chromium measure some awkward posters, and each character of
   Liberation Sans and DejaVu Sans that a service's code may hold. Other fonts, such as those for
@@ -94,4 +107,6 @@ Only tested:
   tested in Chromium, and needs a viewer that follows Unicode's marks of direction.
 - What `--out` saves, and that it never replaces the network file.
 
-A railway of 2,500 stations and 300 services takes about two seconds.
+A railway of 2,500 stations and 300 services takes about two seconds, plus the disk's time. With
+`--changes 3` and 50 destinations it takes about four, and the posters fill 330 MB. If every station
+is a destination, each poster is about 4 MB, so a railway of that size should choose some.
