@@ -1,7 +1,11 @@
 # Notes
 
 ## Open questions about the spec
-None.
+- What should `--width N` do with a poster that needs more than N? The ticket only speaks of spare
+  room. Cutting or widening it would break rule 5, 9 or 10, and refusing would leave a station with
+  no poster, so it's scaled down. Its print is then smaller, and there's no least size: with
+  `--changes 2`, the sample's widest is at 83% for 1200, and 28% for 400. Should one that's too small
+  to read be refused? If so, what's too small?
 
 ## Rules that must always hold
 1. If a line has a dot at my station, that train stops there. If it stops there, it has a dot.
@@ -15,6 +19,8 @@ None.
 7. A "Direct train" note shows just the services that take me there without a change.
 8. With `--changes N`, every other destination that I can reach with at most N changes is on my
    poster: on the strip or once in the list, never both.
+9. With `--width N`, every poster that I get is exactly N wide.
+10. The width never changes which stations, trains and journeys a poster shows.
 
 ## Other rules
 - One poster shows every direction. What's "behind" is the part of each train's trip before it calls
@@ -43,7 +49,12 @@ None.
   empty list has no heading, and takes no room.
 - The list has as many columns as fit the poster, all as wide as its widest entry, and is read
   downward. The entries are shared out evenly, and the columns on the left take any that are over.
-  The poster is widened only if one entry or the heading needs it.
+  A poster needs more width for its list only if one entry or the heading does.
+- With `--width N`, a poster that needs less than N keeps the size of all that's on it. The header and
+  the key's panel reach from edge to edge, the title is at the right margin and the strip is at the
+  left. The list and the key take as many columns as fit, and the rest is blank.
+- A poster that needs N or more is laid out as it is without `--width`. It's then scaled as a whole to
+  be N wide, and its height is rounded up to a whole number. The run succeeds, and says nothing of it.
 - `destinations` lines choose the list's stations and their order. They don't limit the strip's
   notes, or where a passenger may change. A mistake in one is refused even without `--changes`.
 - The trunk is the way that the most trains take, and then the longest. Each direction out of the
