@@ -16,6 +16,8 @@ import ./strip {
 import ./style { Badge, NameStyle, ink, is_true_badge, rule_color, white, yellow }
 import ./svg { Area, Font }
 
+pub type Width = Int where 400 <= it <= 10_000
+
 const margin = 48
 const header_height = 124
 const title_gap = 40
@@ -53,10 +55,16 @@ type Poster {
   key: Key,
 }
 
-pub fn draw(railway: Network, runs: [Run], origin: StationId, changes: MaxChanges? = none) -> Text {
+pub fn draw(
+  railway: Network,
+  runs: [Run],
+  origin: StationId,
+  changes: MaxChanges? = none,
+  width: Width? = none,
+) -> Text {
   proved require are_runs_of(runs, railway)
 
-  Poster(railway, runs, origin, changes).document()
+  Poster(railway, runs, origin, changes).document(width)
 }
 
 // Whether a lane with this service's badge has a dot at a station.
@@ -246,10 +254,13 @@ fn services_on(badges: [Badge], labels: [Label]) -> List<ServiceId> {
   services.keys().sorted()
 }
 
-fn Poster.document(self) -> Text {
+// A poster that needs more than `file_width` is laid out at the width that it needs, and scaled
+// down.
+fn Poster.document(self, file_width: Width?) -> Text {
   left = -@layout.pitch / 2
   header_width = origin_style.room_for(@origin) + title_gap + title_style.room_for(@title)
-  width = max(max(@layout.width - left, header_width), max(@others.min_width(), @key.column_width))
+  needed = max(max(@layout.width - left, header_width), max(@others.min_width(), @key.column_width))
+  width = if file_width is some(given) { max(needed, given - 2 * margin) } else { needed }
   panel = Area {
     x: left - margin,
     y: @layout.height + @others.height(width) + key_gap,
@@ -268,7 +279,7 @@ fn Poster.document(self) -> Text {
   content.push(svg.rectangle("panel", panel, key_color))
   content.push(@key.draw(Point { x: left, y: panel.y + key_gap }, width))
   both_names = "{direction.marked(@origin.first)} / {direction.marked(@origin.second)}"
-  svg.document(both_names, page, content)
+  svg.document(both_names, page, file_width else page.width, content)
 }
 
 fn Poster.header(self, page: Area) -> Html {

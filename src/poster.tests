@@ -4,9 +4,9 @@ import ./reading { Bounds, Element, Plate, Sign, Symbol }
 import ./runs { all_runs }
 import ./samples
 
-fn poster_of(origin: Str, lines: Str, changes: MaxChanges? = none) -> Text {
+fn poster_of(origin: Str, lines: Str, changes: MaxChanges? = none, width: Width? = none) -> Text {
   railway = samples.railway(lines)
-  draw(railway, all_runs(railway), samples.station(origin), changes)
+  draw(railway, all_runs(railway), samples.station(origin), changes, width)
 }
 
 test "the key names the services that leave or are changed to, once each, and no others" {
@@ -90,6 +90,31 @@ test "the poster is widened just enough for a long entry or heading, if it's pri
   texts = drawing.filter(element => element.get("class") is "heading" | "note")
   expect texts.map(text => text.bounds().right).max() == reading.view(drawing).right - margin
   expect poster_of("A", "{lines}; destinations A B", 1) == poster_of("A", feeder)
+}
+
+// All of a file but its first line, which has its size.
+fn picture_in(poster: Str) -> Str { poster.cut('\n').1 else panic("the poster is one line") }
+
+test "a poster is padded or scaled down by as little as one unit, and left alone if it fits" {
+  own = poster_of("A", feeder, 1)
+  width = width_of(own)
+  expect poster_of("A", feeder, 1, width) == own
+
+  wider = poster_of("A", feeder, 1, width + 1)
+  expect width_of(wider) == width + 1
+  expect reading.view(reading.elements(wider)).width() == width + 1
+
+  narrower = poster_of("A", feeder, 1, width - 1)
+  expect width_of(narrower) == width - 1 and picture_in(narrower) == picture_in(own)
+}
+
+test "a given width has room for more columns, until the list is one row" {
+  var seen = List<List<Int>>()
+  for width in 400..2000 by 20 {
+    seen.push_unique(column_sizes(poster_of("A", feeder, 1, width)))
+  }
+
+  expect seen == [[6], [3, 3], [2, 2, 2], [2, 2, 1, 1], [2, 1, 1, 1, 1], [1, 1, 1, 1, 1, 1]]
 }
 
 // Which station a sign is for. It has to have both names, whole.
@@ -327,19 +352,66 @@ fn check_header(plans: [Plan], wording: Wording, origin: Int, drawing: [Element]
     == wording.say(if has_trains { :title } else { :no_trains })
 }
 
+// The header and the key's panel reach the edges, with the title at the right margin and the panel
+// at the foot.
+fn check_edges(drawing: [Element]) {
+  page = reading.view(drawing)
+  header = reading.area_of(drawing, "header")
+  panel = reading.area_of(drawing, "panel")
+  expect header == Bounds { ..page, bottom: header.bottom }
+  expect panel == Bounds { ..page, top: panel.top }
+
+  titles = drawing.filter(element => element.is_a("title"))
+  expect titles.map(title => title.bounds().right).max() == page.right - 48
+}
+
+// What's drawn between the title and the list or the key.
+fn strip_in(drawing: [Element]) -> [Element] {
+  title = drawing.find_last_where(element => element.is_a("title")) else panic("there's no title")
+  end = drawing.find_where(element => element.get("class") is "divider" | "panel")
+    else panic("there's no key")
+
+  drawing[title + 1..end]
+}
+
+// Compares a poster of a given width with the same one at its own width.
+fn check_width(drawing: [Element], own: [Element], width: Int) {
+  page = reading.view(drawing)
+  height = drawing[0].int("height")
+  expect drawing[0].int("width") == width
+
+  if width <= own[0].int("width") {
+    expect page == reading.view(own) and drawing[1..] == own[1..]
+
+    // It keeps its proportions, to within a unit, and it's the width that sets the scale.
+    expect (height - 1) * page.width() < page.height() * width <= height * page.width()
+  } else {
+    expect page.width() == width and page.height() == height
+    expect page.left == reading.view(own).left and strip_in(drawing) == strip_in(own)
+    expect drawing.map(element => (element.words(), element.get("font-size")))
+      == own.map(element => (element.words(), element.get("font-size")))
+  }
+}
+
 fn check_every_poster(
   plans: [Plan],
   wording: Wording,
   changes: MaxChanges? = none,
   chosen: [Int] = [],
+  width: Width? = none,
 ) {
   railway = network_file.parse(model.network_text(plans, wording, chosen))
   runs = all_runs(railway)
   for origin in 0..model.station_count {
-    drawing = reading.elements(draw(railway, runs, StationId(origin), changes))
+    drawing = reading.elements(draw(railway, runs, StationId(origin), changes, width))
+    if width is some(given) {
+      check_width(drawing, reading.elements(draw(railway, runs, StationId(origin), changes)), given)
+    }
+
     best = model.best_journeys(plans, origin, changes else 1)
     signs = reading.signs(drawing)
     check_header(plans, wording, origin, drawing)
+    check_edges(drawing)
     check_lines(plans, origin, drawing, signs)
     passed = reading.lines(drawing, signs).flat_map(line => line.passed)
     for sign in signs {
@@ -405,6 +477,25 @@ test "and one on a railway of short services, whose journeys need several change
   set_time_limit(120s)
   for seed in 0..40 {
     check_every_poster(model.short_plans(u64(seed)), model.wording_of(seed * 13), 3 - seed % 3)
+  }
+}
+
+test "so does a poster of any width" (
+  plans: Plans,
+  wording: Wording,
+  changes: MaxChanges?,
+  width: Width,
+) {
+  set_time_limit(120s)
+  check_every_poster(plans, wording, changes, width: width)
+}
+
+// Most generated widths have room to spare, so these are around what the posters need.
+test "and one with a list, at widths that are too narrow for some and too wide for others" {
+  set_time_limit(120s)
+  for seed in 0..40 {
+    plans = model.short_plans(u64(seed))
+    check_every_poster(plans, model.wording_of(seed * 13), 3 - seed % 3, width: 400 + seed * 53)
   }
 }
 

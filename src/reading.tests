@@ -24,6 +24,10 @@ pub fn Element.words(self) -> Text {
 
 pub data Bounds { left: Int, top: Int, right: Int, bottom: Int }
 
+pub fn Bounds.width(self) -> Int { @right - @left }
+
+pub fn Bounds.height(self) -> Int { @bottom - @top }
+
 pub fn Bounds.touches(self, other: Bounds) -> Bool {
   @left < other.right and other.left < @right and @top < other.bottom and other.top < @bottom
 }

@@ -15,11 +15,14 @@ pub data Font { size: Int, is_bold: Bool = false }
 
 pub fn Font.room_for(self, words: Str) -> Int { text_width.room_for(words, @size) }
 
-// Makes a whole file, which shows the part of the plane that `page` covers.
-pub fn document(title: Str, page: Area, content: [Html]) -> Text {
+// Makes a whole file, which shows the part of the plane that `page` covers, scaled to `file_width`.
+pub fn document(title: Str, page: Area, file_width: Int, content: [Html]) -> Text {
   Area { x, y, width, height } = page
+
+  // If this were rounded down, a viewer would fit the page to the height and leave it too narrow.
+  file_height = (height * file_width).ceil_div(width)
   file: Html = """
-    <svg xmlns="http://www.w3.org/2000/svg" width="{width}" height="{height}" viewBox="{x} {y} {width} {height}" font-family="{fonts}">
+    <svg xmlns="http://www.w3.org/2000/svg" width="{file_width}" height="{file_height}" viewBox="{x} {y} {width} {height}" font-family="{fonts}">
     <title>{title}</title>
     {rectangle("paper", page, "#ffffff")}{content}</svg>
 
