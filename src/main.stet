@@ -1,11 +1,11 @@
-// strips NETWORK [--station CODE] [--out FOLDER] [--changes N]
+// strips NETWORK [--station CODE] [--out FOLDER] [--changes N] [--width N]
 import cli
 import io
 import system
 import ./changes { MaxChanges }
 import ./network { Network, Station, StationId }
 import ./network_file
-import ./poster
+import ./poster { Width }
 import ./runs { all_runs }
 
 // Draws where the trains from each station go, as an SVG per station.
@@ -14,13 +14,15 @@ data Options {
   station: Text?,        // draw only this station, and print it unless there's an --out
   out: cli.File?,        // save each poster in this folder, as CODE.svg
   changes: MaxChanges?,  // also list the stations that up to N changes reach
+  width: Width?,         // make each poster N wide, and scale down any that needs more
 } where station is not none or out is not none, "give --out, --station or both"
 
 Options is cli.Cli {
   network as "NETWORK",
   station as "-s --station CODE",
   out as "-o --out FOLDER",
-  changes as "--changes N"
+  changes as "--changes N",
+  width as "--width N"
 }
 
 data Failure { exit_code: u8, message: Text }
@@ -59,6 +61,7 @@ fn save_posters(
   railway: Network,
   stations: [StationId],
   changes: MaxChanges?,
+  width: Width?,
   folder: Path,
   input: Path,
 ) {
@@ -72,13 +75,14 @@ fn save_posters(
   io.make_folders(folder)
   runs = all_runs(railway)
   for id in stations {
-    io.save(poster_path(folder, railway.stations[id]), poster.draw(railway, runs, id, changes))
+    svg = poster.draw(railway, runs, id, changes, width)
+    io.save(poster_path(folder, railway.stations[id]), svg)
   }
 }
 
-fn print_posters(railway: Network, stations: [StationId], changes: MaxChanges?) {
+fn print_posters(railway: Network, stations: [StationId], changes: MaxChanges?, width: Width?) {
   runs = all_runs(railway)
-  io.with_stdout(add => for id in stations { add(poster.draw(railway, runs, id, changes)) })
+  io.with_stdout(add => for id in stations { add(poster.draw(railway, runs, id, changes, width)) })
 }
 
 fn run(options: Options) {
@@ -86,9 +90,15 @@ fn run(options: Options) {
   stations = chosen_stations(railway, options.station)
   {
     match options.out {
-      some(folder) =>
-        save_posters(railway, stations, options.changes, folder.path(), options.network.path())
-      none => print_posters(railway, stations, options.changes)
+      some(folder) => save_posters(
+        railway,
+        stations,
+        options.changes,
+        options.width,
+        folder.path(),
+        options.network.path(),
+      )
+      none => print_posters(railway, stations, options.changes, options.width)
     }
   } catch io.Error(e) {
     fail Failure { exit_code: lost_output, message: "{e}" }

@@ -365,15 +365,6 @@ fn check_edges(drawing: [Element]) {
   expect titles.map(title => title.bounds().right).max() == page.right - 48
 }
 
-// What's drawn between the title and the list or the key.
-fn strip_in(drawing: [Element]) -> [Element] {
-  title = drawing.find_last_where(element => element.is_a("title")) else panic("there's no title")
-  end = drawing.find_where(element => element.get("class") is "divider" | "panel")
-    else panic("there's no key")
-
-  drawing[title + 1..end]
-}
-
 // Compares a poster of a given width with the same one at its own width.
 fn check_width(drawing: [Element], own: [Element], width: Int) {
   page = reading.view(drawing)
@@ -387,7 +378,8 @@ fn check_width(drawing: [Element], own: [Element], width: Int) {
     expect (height - 1) * page.width() < page.height() * width <= height * page.width()
   } else {
     expect page.width() == width and page.height() == height
-    expect page.left == reading.view(own).left and strip_in(drawing) == strip_in(own)
+    expect page.left == reading.view(own).left
+      and reading.strip_in(drawing) == reading.strip_in(own)
     expect drawing.map(element => (element.words(), element.get("font-size")))
       == own.map(element => (element.words(), element.get("font-size")))
   }

@@ -240,6 +240,15 @@ pub fn area_of(drawing: [Element], class: Str) -> Bounds {
   (drawing.first_where(element => element.is_a(class)) else panic("there's no {class}")).bounds()
 }
 
+// What's drawn between the title and the list or the key.
+pub fn strip_in(drawing: [Element]) -> [Element] {
+  title = drawing.find_last_where(element => element.is_a("title")) else panic("there's no title")
+  end = drawing.find_where(element => element.get("class") is "divider" | "panel")
+    else panic("there's no key")
+
+  drawing[title + 1..end]
+}
+
 // The point that a text is set from.
 fn Element.anchor(self) -> Bounds { around(@int("x"), @int("y"), @int("x"), @int("y"), 0) }
 
