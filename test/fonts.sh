@@ -1,6 +1,7 @@
 #!/bin/sh
 # Has a real browser measure every text on some awkward posters, in the usual font and in a wide one.
-# No text may touch another, cross a lane or leave the page. It runs in an empty folder.
+# No text may touch another, cross a lane or leave the page, and the paper has to be shown at the
+# file's width. It runs in an empty folder.
 set -eu
 
 if ! command -v chromium > /dev/null; then
@@ -43,11 +44,14 @@ END
 
 "$PROGRAM" longer --changes 3 --out lists
 
+# All of these are scaled down at the first width, some at the second and none at the third.
+for width in 400 1000 3000; do "$PROGRAM" longer --changes 3 --width $width --out "width$width"; done
+
 {
   echo '<!doctype html><meta charset="utf-8"><style>.wide text { font-family: "DejaVu Sans" }</style>'
-  cat posters/*.svg lists/*.svg
+  cat posters/*.svg lists/*.svg width*/*.svg
   echo '<div class="wide">'
-  cat posters/*.svg lists/*.svg
+  cat posters/*.svg lists/*.svg width*/*.svg
   cat <<'END'
 </div><script>
 const touch = (a, b) =>
@@ -71,6 +75,9 @@ function lanePoints(svg) {
 
 const faults = [], posters = document.querySelectorAll("svg");
 for (const svg of posters) {
+  const shown = svg.querySelector(".paper").getBoundingClientRect().width;
+  if (Math.abs(shown - svg.getAttribute("width")) > 0.01) faults.push(`${shown} wide`);
+
   const texts = [...svg.querySelectorAll("text")], boxes = texts.map(box), lanes = lanePoints(svg);
   texts.forEach((text, at) => {
     const isCode = text.classList.contains("code");
@@ -89,4 +96,4 @@ END
 
 timeout 120 chromium --headless --no-sandbox --disable-gpu --user-data-dir="$PWD/profile" \
   --dump-dom "file://$PWD/page.html" > measured 2> log || { cat log; exit 1; }
-grep -qF '32 posters, 0 faults' measured || { tail -c 2000 measured; exit 1; }
+grep -qF '86 posters, 0 faults' measured || { tail -c 2000 measured; exit 1; }

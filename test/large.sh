@@ -30,6 +30,13 @@ test "$(tail -n 1 posters/M50.svg)" = '</svg>'
 "$PROGRAM" railway --station B3-5 --changes 3 > whole.svg
 test "$(grep -c 'class="station".*>Village ' whole.svg)" -eq 2399
 
+# The same at the least width and at the greatest.
+for width in 400 10000; do
+  "$PROGRAM" railway --station B3-5 --changes 3 --width $width > sized.svg
+  head -n 1 sized.svg | grep -qF " width=\"$width\" "
+  test "$(grep -c 'class="station".*>Village ' sized.svg)" -eq 2399
+done
+
 # Every poster again, with 50 destinations.
 awk 'BEGIN { for (m = 0; m < 100; m += 2) print "destinations B" m "-" (1 + m % 24) }' >> railway
 "$PROGRAM" railway --changes 3 --out posters
