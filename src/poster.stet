@@ -64,6 +64,13 @@ pub fn draw(
 ) -> Text {
   proved require are_runs_of(runs, railway)
 
+  // The file has the width that's asked for, and is never enlarged to it. With none, it isn't
+  // scaled.
+  claim svg.document returned _
+  claim before svg.document(_, page, file_width, _) {
+    file_width == (width else page.width) and file_width <= page.width
+  }
+
   Poster(railway, runs, origin, changes).document(width)
 }
 

@@ -90,6 +90,9 @@ fn StationList.entry_width(self) -> Int { @extents.map(extent => extent.width).m
 // Where each entry goes, from the list's corner. The columns are as even as they can be, since
 // filling each in turn could leave the last ones empty.
 fn StationList.positions(self, width: Int) -> List<Point> {
+  // No entry is left out, whatever the number of columns.
+  claim if width >= @entry_width() >= 0 { result.size == @extents.size }
+
   pitch = @entry_width() + column_gap
   columns = min((width + column_gap) / pitch, @extents.size)
   var positions = List<Point>()
