@@ -9,10 +9,17 @@ get there directly, or else where to change.
     tmp/main examples/valleys.txt --out tmp/posters          # saves CODE.svg for every station
     tmp/main examples/valleys.txt --station CAN > tmp/CAN.svg  # prints one
     tmp/main examples/valleys.txt --changes 2 --out tmp/posters
+    tmp/main examples/valleys.txt --changes 2 --width 1600 --out tmp/posters  # all 1600 wide
 
 With `--changes N`, where N is 1, 2 or 3, a journey may have up to N changes. The poster then also
 lists, below the strip, the other stations that can be reached, each with its best journey. Without
 it there's no list, and a journey has at most one change.
+
+With `--width N`, where N is a whole number from 400 to 10000, every poster is N wide, in the SVG's
+own units, and as tall as it needs to be. The list and the key take as many columns as fit, and spare
+room is left blank. A poster that needs more than N is scaled down whole, so nothing is lost, but its
+print is smaller. To keep all the print at one size, choose an N that's at least the width of the
+widest poster without `--width`. For the sample with `--changes 2`, that's 1444.
 
 It exits with 1 for a mistake in the network file, and names the line, or for a file with no stations.
 It exits with 2 for a wrong command line or a file that can't be read, and with 3 if it can't write a
@@ -82,6 +89,11 @@ Those proofs start from the tracks, each service's list of stops and the destina
 been read. They end at the `Poster` value, which holds what the poster says, before any of it is
 placed or drawn. They cover the calls that return, so they don't rule out a crash.
 
+The `Poster` value is worked out without `--width`, so all of that holds at any width. Of the drawing,
+two things are proved. The function that writes the SVG is given the width that was asked for, and a
+page at least that wide, so it's never asked to enlarge one. And at any width that holds the list's
+widest entry, every entry is given a position.
+
 Checked at run time: a color is #rrggbb, a route has at least two stations, and a circular one ends
 where it begins.
 
@@ -98,6 +110,9 @@ Only tested:
   and destinations of their own. The tests also check that no text or dot is covered, that each
   text, line, dot and badge stands out whatever the service's color, that no lines cross, and that
   the list has as many columns as fit. Which way is the trunk has only a few examples.
+- That the SVG itself is N wide with `--width N`, has the same strip and words as without it, and
+  keeps its proportions if it's scaled down. Generated posters of any width get the picture's checks
+  too, and Chromium measures some. The key's number of columns has only a few examples.
 - That names fit. They're never cut or wrapped, but the room for them is a generous estimate, since
   the viewer picks the font. Tests in Chromium measure some awkward posters, and each character of
   Liberation Sans and DejaVu Sans that a service's code may hold. Other fonts, such as those for
