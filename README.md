@@ -57,45 +57,47 @@ It's UTF-8 text. Indentation and blank lines don't matter, and a line that begin
 
 ## What's proved, and what's tested
 
+A *badge* is a service's code on its color. A *note* goes under the names of a station that has no
+dot, and says how to get there.
+
+The proofs are about what a poster should say. They start once the file has been read, and all but
+the last end before anything is placed or drawn. So that the SVG really shows these things, at any
+width, is only tested. Nor do the proofs rule out a crash, or a good file being refused.
+
 Proved, for every railway:
-- **Routes.** Filling in a service's way adds no stop, loses none and keeps their order. It goes by
-  every `(CODE)` that's listed, and a track joins each station on it to the next.
-- **Trains.** They follow their service's route in order, and twice around a circle. Every service
-  runs forward, and backward too unless it's one-way.
-- **Lines.** Each starts where its train stops at this station, and goes down the tree through that
-  train's next stations in order, as far as its last stop before it ends or calls here again. It has
-  a dot just where the train stops, and its own service's code and color. No line just repeats
-  another of its service, or the start of one.
-- **Nothing is left out.** A service has a dot at another station just if it takes a traveler there
-  from here. Lines that have come the same way are merged, and every station shown is on a line.
-- **Labels.** Each has both names of its own station. It has either a dot beside it or a note, and
-  never both, unless it's this station, which never has a note.
-- **Direct trains.** A note is "Direct train" just when some train goes there directly, so it's never
-  a change then. It has the badges of just the services that do, once each and in the file's order,
-  and each of those has a line with a dot at that station.
-- **Journeys.** Each badge's service goes from here, or from the change before it, to the next change
-  that the note names, and the last goes to the destination. There are no more changes than allowed.
-  No other journey has fewer, or as many and passes fewer stations, or ties on both and makes fewer
-  stops. "No direct train" is only said when no journey with the allowed changes works.
-- **First changes.** Each has a dot on a line of the first badge's service, and just those stations
-  are chosen to be highlighted.
+- **Routes.** Filling in the stations between a service's stops adds no stop, loses none and keeps
+  their order. The route keeps to the tracks, and goes by every `(CODE)` that's listed.
+- **Trains.** They follow their service's route in order, and passengers can stay on around a circle.
+  Every service runs forward, and backward too unless it's one-way.
+- **Lines.** Each starts where its train stops at this station. It passes that train's next stations
+  in order, as far as its last stop before it ends or calls here again. It has a dot just where the
+  train stops, and its own service's badge. No line only repeats another of its service, or the start
+  of one.
+- **Nothing is left out.** A service has a dot at every other station that it takes a traveler to
+  from here, and at no others. Lines that have come the same way share their stations, and every
+  station on the strip is on a line.
+- **Stations.** Each has both of its own names. It has either a dot or a note, and never both, except
+  that this station never has a note.
+- **Direct trains.** If a train goes to a station directly, its note is "Direct train", and never a
+  change. No other station has that note. It has the badges of just the services that go there, once
+  each and in the file's order, and each of those has a dot at that station elsewhere on the strip.
+- **Journeys.** A suggested journey works: each train calls where it's boarded, and later where it's
+  left. It has no more changes than allowed. It's also the best, by fewest changes, then fewest
+  stations passed, and then fewest stops. "No direct train" is only said when no journey with the
+  allowed changes works.
+- **First changes.** A journey's first train has a dot on the strip at its first change. Those
+  stations, and no others, are chosen to be highlighted.
 - **The list.** With `--changes N`, it has just the destinations that at most N changes reach, other
   than this station and those on the strip, once each and in order. Each has its own names and a
   journey with a change. Without `--changes`, it's empty.
-- **The key** has just the services that are on a line or in a note, and pairs each one's badge with
-  its names.
+- **The key** has the badge and names of every service that's on a line or in a note. That it has no
+  stray or repeated entry is only tested.
+- **Width.** With `--width N`, the last step of drawing is told to make the poster N wide, and never
+  to enlarge it. Every entry in the list is given a position, if the widest fits. That the poster
+  comes out N wide, and is scaled down only when it needs more, is only tested.
 
-Those proofs start from the tracks, each service's list of stops and the destinations, once they've
-been read. They end at the `Poster` value, which holds what the poster says, before any of it is
-placed or drawn. They cover the calls that return, so they don't rule out a crash.
-
-The `Poster` value is worked out without `--width`, so all of that holds at any width. Of the drawing,
-two things are proved. The function that writes the SVG is given the width that was asked for, and a
-page at least that wide, so it's never asked to enlarge one. And at any width that holds the list's
-widest entry, every entry is given a position.
-
-Checked at run time: a color is #rrggbb, a route has at least two stations, and a circular one ends
-where it begins.
+Checked at run time: a color is #rrggbb, a route has at least two stations, a circular one ends where
+it begins, and the list's widest entry fits the poster.
 
 Only tested:
 - Reading the file and the command line, and what's refused in them.
