@@ -50,3 +50,52 @@ Run this with `--station A --width 1200`. The poster needs only 1017, so it isn'
    with no warning, as NOTES.md says.
 5. **Should there be more room between a station's two names?** README.md names this gap. With
    `gypsy jpg ỵ ặ ệ | ỄỄỄ ẪẪ ỔỔ`, the accents reach the tails of the name above. Both can be read.
+
+## 2027-01-07, of 30b90d0 (the same code, where the review above didn't look)
+One small bug was found, in reading the file. No dot, order or journey was wrong. The title's bug and
+the five questions above are still open.
+
+### What was tried
+- 4,500 posters of random railways, against builds from before `--changes` (c0ba0ad) and before
+  `--width` (1cb3ff0), and against `--width` at the poster's own width. All were the same to the byte.
+- 2,000 railways written a second way: stations and tracks shuffled, tracks doubled, reversed and put
+  last, a line for each stop, tabs, a byte-order mark and CR LF. No poster changed. The trunk was the
+  right way at all 827 of their forks.
+- 20,000 damaged copies of the sample. Each gave well-formed XML, or exit 1 with a line's number.
+- All 1,111,994 characters that a name may hold came back whole through an XML parser. In Chromium,
+  8,392 characters and emoji from every installed font were measured in a badge, eight in a row. Only
+  keycaps, 𝓶 and the marks from U+20D2 to U+20F0 ran over, and no real code would have such a row.
+- A Latin-1 file, a full or closed output, a folder or a link in a poster's place, the network file
+  as `/dev/stdin`, an empty `--out`, and a run that's killed. Each failed cleanly, and lost nothing.
+- A mesh, and a hub with bypasses, each of 2,500 stations and 300 services with `--changes 3` and 50
+  destinations, and a railway with 290,000 "Direct train" notes. The slowest took 14 seconds.
+
+### Bugs
+**1. A no-break space or a full-width space isn't taken as a space, so a good file is refused or a
+service's code is misread.** U+00A0 comes with text that's pasted from a web page or an email, and
+U+3000 is what a Japanese keyboard's space bar types. Make one of these changes to
+examples/valleys.txt, with either character, and run it with `--station MEL`.
+
+| Change | What the program did |
+|-|-|
+| Put it in place of the space in `service L Trên` | Exits with 0. Every badge says "L Trên", and the key has "Lleol y Cwm" for the name. |
+| Indent the `stops` lines with it | Exits with 1: `line 41: a line can't begin with '  stops'`. |
+| Put it on line 2, which is blank | Exits with 1: `line 2: a line can't begin with ' '`. |
+
+- Right: the sample's own poster. README.md says that "indentation and blank lines don't matter", and
+  the program already drops both characters from around a name. The first change could fairly be
+  refused instead, but it shouldn't move a word of the name onto the badge with no warning.
+
+### For the owner to decide
+1. **Should a service's stops be allowed to run on after a comment or a blank line?** Put # before
+   the sample's `service P` line alone, to withdraw that service. Its `stops` line then goes to L, and
+   Whitemill's poster has L stopping at the airport. The run exits with 0.
+2. **Should the palette avoid a color that's already on the poster?** NOTES.md says that it repeats.
+   If only the 1st and 11th services leave a station, they run side by side in the same red. So do a
+   first service with `color #1668b8` and a second with no color, in blue. Only the badges at their
+   ends tell them apart.
+3. **Should a comment after a name be refused?** `station MEL Melin Wen | Whitemill  # closes in May`
+   prints the remark as part of the name. `{station}` in a phrase other than `change-at` is printed as
+   it's written, too.
+4. **Should two stations be allowed the same two names?** With two of `Casnewydd | Newport` on one
+   strip, a note says "Change at Casnewydd", and only the highlight shows which.
