@@ -594,3 +594,43 @@ test "a poster that's already as wide as --width is the same as without it" with
       == CommandResult { stdout: rivermouth_poster }
   })
 }
+
+// Prints A's poster.
+fn printed_from(file: [u8], options: Str = "") -> CommandResult {
+  write_file("railway.txt", file)
+  run_command("railway.txt --station A {options}")
+}
+
+test "the stops under a withdrawn service are refused" with scenarios {
+  with_tool(() => {
+    write_file("railway.txt", valleys.replace("service P", "#service P"))
+    expect run_command("railway.txt --station MEL") == CommandResult {
+      exit_code: 1,
+      stderr: "strips: line 56: 'stops' is under the service that's withdrawn on line 55\n",
+    }
+  })
+}
+
+test "a service can be withdrawn whole, and other comments don't matter" with scenarios {
+  file = """
+    station A Aber | Rivermouth
+    station B Bryn | Hill
+    station C Cwm | Valley
+    track A B C
+    # service X Cyflym | Express
+    #   stops A C
+    service L Trên Lleol | Local
+      stops A B
+
+    # service extended in May
+      stops C
+    ## service P Parc | Park
+    ##   stops B C
+
+    """
+
+  with_tool(() => {
+    expect printed_from(file)
+      == CommandResult { stdout: rivermouth_poster.replace("Lleol", "Trên Lleol") }
+  })
+}
