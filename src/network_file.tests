@@ -216,3 +216,61 @@ test "a mistake in a phrase is refused with its line" {
   expect refusal(`phrase change-at Newid | Change at {station}`)
     == `5: change-at needs {station} in both languages`
 }
+
+// What's put before a `service` line to withdraw it.
+table Withdrawal | text: Str {
+  touching       | "#"
+  spaced         | "# "
+  doubled        | "## "
+  scattered      | "  #\t# #  "
+}
+
+// What may be under a `service` line. Each service puts its number in place of the %.
+table Below      | text: Str                   | is_about_service: Bool {
+  stops          | "stops A B"                 | true
+  color          | "color #d7263d"             | true
+  one_way        | "one-way"                   | true
+  circular       | "  circular"                | true
+  blank          | ""                          | false
+  station        | "station E% a | b"          | false
+  track          | "track C D"                 | false
+  old_stops      | "#  stops A D"              | false
+  no_bar         | "# service extended in May" | false
+  longer_word    | "# services a | b"          | false
+  capital        | "# Service Z a | b"         | false
+  not_first_word | "# the service Z a | b"     | false
+}
+
+data Block { withdrawal: Withdrawal?, below: List<Below> }
+
+test "a line under a withdrawn service is refused, or else it's as if that had been deleted" (
+  blocks: List<Block>,
+) {
+  var file = "track A B C\n", deleted = "track A B C\n"
+  var stray_lines = List<Int>()
+  for at, block in blocks {
+    heading = "service S{at} a | b\n"
+    file.add("{block.withdrawal?.text else ""}{heading}")
+    if block.withdrawal is none { deleted.add(heading) }
+
+    for below in Set.of(block.below) {
+      line = below.text.replace("%", "{at}") + "\n"
+      file.add(line)
+      if block.withdrawal is not none and below.is_about_service {
+        stray_lines.push((stations + file).count("\n"))
+      } else {
+        deleted.add(line)
+      }
+    }
+
+    if block.withdrawal is none {
+      file.add("stops A C A\n")
+      deleted.add("stops A C A\n")
+    }
+  }
+
+  match stray_lines.first() {
+    some(line_number) => expect refusal(file).starts_with("{line_number}: ")
+    none => expect parse(stations + file) == parse(stations + deleted)
+  }
+}
