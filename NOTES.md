@@ -21,6 +21,7 @@
    poster: on the strip or once in the list, never both.
 9. With `--width N`, every poster that I get is exactly N wide.
 10. The width never changes which stations, trains and journeys a poster shows.
+11. The stops under a withdrawn service never reach a poster.
 
 ## Other rules
 - One poster shows every direction. What's "behind" is the part of each train's trip before it calls

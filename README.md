@@ -55,6 +55,12 @@ It's UTF-8 text. Indentation and blank lines don't matter, and a line that begin
 | `destinations CODE CODE …` | The stations that `--changes` may list, in order, on as many lines as you like. None can be repeated. With no such line, every station is a destination, in the file's order. |
 | `phrase KEY WORDS \| WORDS` | Translates the poster's own words, which are otherwise English. The keys are `title`, `no-trains`, `stops`, `passes`, `change-here`, `change-at`, `no-direct`, `direct` and `other-stations`. |
 
+To withdraw a service, put # before its `service` line and before each line that describes it. A
+comment is taken for a withdrawn service if its first word, after any # signs and spaces, is
+`service`, and it holds a |. From there to the next real `service` line, a `stops`, `color`, `one-way`
+or `circular` line is refused. A `service` line that's deleted can't be noticed, so the lines that
+were under it go to the service above.
+
 ## What's proved, and what's tested
 
 A *badge* is a service's code on its color. A *note* goes under the names of a station that has no

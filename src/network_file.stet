@@ -25,6 +25,7 @@ type Reader {
   station_ids: Map<Text, StationId> = Map(),  // The keys are codes in lower case.
   tracks: Tracks = Tracks(),
   drafts: List<ServiceDraft> = [],
+  withdrawn_line: Int? = none,  // The number of the latest `service` line, if it's commented out.
   destinations: Set<StationId> = Set(),
   phrases: Phrases = Phrases {},
 }
@@ -58,6 +59,7 @@ pub fn parse(text: Str) -> Network {
 fn mistake(message: Str) -> Mistake { Mistake { message } }
 
 fn Reader.read_line(edit self, line: Str, line_number: Int) {
+  if is_withdrawn_service(line) { @withdrawn_line = line_number }
   if line.is_empty() or line.starts_with("#") { return }
 
   (keyword, rest) = split_word(line)
@@ -70,6 +72,12 @@ fn Reader.read_line(edit self, line: Str, line_number: Int) {
     "stops" | "color" | "one-way" | "circular" => @describe_service(keyword, rest)
     else => fail mistake("a line can't begin with '{keyword}'")
   }
+}
+
+// Whether a trimmed line is a `service` line that has been made a comment.
+fn is_withdrawn_service(line: Str) -> Bool {
+  (keyword, _) = split_word(line.trim_chars(ascii_set("# \t\u{c}")))
+  line.starts_with("#") and keyword == "service" and line.contains("|")
 }
 
 fn Reader.add_station(edit self, text: Str) {
@@ -134,9 +142,14 @@ fn Reader.add_service(edit self, text: Str, line_number: Int) {
   if looks_blank(code) { fail mistake("a service's code is blank") }
   if @drafts.any(draft => draft.code == code) { fail mistake("there's already a service {code}") }
   @drafts.push(ServiceDraft { line_number, code, names: parse_names(names) })
+  @withdrawn_line = none
 }
 
 fn Reader.describe_service(edit self, keyword: Str, rest: Str) {
+  if @withdrawn_line is some(line_number) {
+    fail mistake("'{keyword}' is under the service that's withdrawn on line {line_number}")
+  }
+
   var draft = @drafts.pop() else fail mistake("'{keyword}' has to follow a service")
   match keyword {
     "stops" => for word in rest.words() { draft.listed.push(@visit(word)) }
