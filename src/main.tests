@@ -634,3 +634,30 @@ test "a service can be withdrawn whole, and other comments don't matter" with sc
       == CommandResult { stdout: rivermouth_poster.replace("Lleol", "Trên Lleol") }
   })
 }
+
+test "a pasted space is read as a space, and kept inside a name" with scenarios {
+  file = """
+    station\u{3000}A\u{a0}Aber | Rivermouth
+    \u{a0}
+    station B Bryn\u{a0}Mawr | Hill
+    station C Cwm | Valley
+    \u{3000}# The line
+    track A\u{3000}B\u{2009}C
+    service L\u{a0}Trên Lleol | Local
+    \u{3000}\u{3000}stops\u{a0}A B\u{a0}C\u{a0}
+
+    """
+
+  poster = rivermouth_poster.replace("Lleol", "Trên Lleol").replace("Bryn", "Bryn\u{a0}Mawr")
+  with_tool(() => {
+    expect printed_from(file) == CommandResult { stdout: poster }
+  })
+}
+
+test "a pasted space after a code leaves the sample's poster as it is" with scenarios {
+  with_tool(() => {
+    write_file("own.txt", valleys)
+    write_file("pasted.txt", valleys.replace("L Trên", "L{each("\u{a0}", "\u{3000}")}Trên"))
+    expect run_command("pasted.txt --station MEL") == run_command("own.txt --station MEL")
+  })
+}
