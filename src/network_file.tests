@@ -274,3 +274,53 @@ test "a line under a withdrawn service is refused, or else it's as if that had b
     none => expect parse(stations + file) == parse(stations + deleted)
   }
 }
+
+// Unicode's category Zs.
+const space_separators = " \u{a0}\u{1680}\u{2000}\u{2001}\u{2002}\u{2003}\u{2004}\u{2005}\u{2006}"
+  + "\u{2007}\u{2008}\u{2009}\u{200a}\u{202f}\u{205f}\u{3000}"
+
+// Every kind of line, with a ~ wherever there can be a space outside a name.
+const spaced_file = """
+  ~#~A~comment~
+  ~
+  ~phrase~title~a b~|~c d~
+  ~station~E~a b~|~c d~
+  ~track~A~B~C~A~
+  ~destinations~A~B~
+  ~service~X~a b~|~c d~
+  ~stops~A~(B)~C~A~
+  ~color~#d7263d~
+  ~one-way~
+  ~circular~
+  ~#~#~service~Y~a b~|~c d~
+
+  """
+
+test "a file says the same, and is refused the same, with any of Unicode's spaces" {
+  space = "{each(space_separators.char_list())}"
+  gap = each(space, "{space} \t{space}")
+  expect parse(stations + spaced_file.replace("~", gap))
+    == parse(stations + spaced_file.replace("~", " "))
+
+  for wrong in ["stops~A", "~oops~A", "destinations~", "track~A~", "service~X~a|b", "service~~|b"] {
+    plain = refusal((spaced_file + wrong).replace("~", " "))
+    expect plain.starts_with("17: ") and refusal((spaced_file + wrong).replace("~", gap)) == plain
+  }
+}
+
+test "a space inside a name or a phrase is kept as it's written" {
+  name = "a{each(space_separators.char_list())}b"
+  both = "{name} | {name}"
+  railway =
+    parse("{stations}station E {both}\nphrase title {both}\ntrack A B\nservice X {both}\nstops A B")
+
+  names = Names { first: name, second: name }
+  expect railway.stations[4].names == names and railway.services[0].names == names
+  expect railway.phrases.say(:title) == names
+}
+
+test "the rest of Unicode's white space doesn't part words" {
+  other = each("\u{b}", "\u{85}", "\u{2028}", "\u{2029}")
+  line = each("~", "~track A B", "track~A B", "track A~B", "track A B~", "service X~a b | c")
+  expect refusal(line.replace("~", other)).starts_with("5: ")
+}
