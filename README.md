@@ -28,6 +28,8 @@ poster.
 ## The network file
 
 It's UTF-8 text. Indentation and blank lines don't matter, and a line that begins with # is a comment.
+Each of Unicode's space separators, such as a no-break or a full-width space, counts as an ordinary
+space. Inside a name or a phrase's words, it's kept as it's written.
 
     station CAN Abermôr Canolog | Seamouth Central
     station PON Pontarian | Silverbridge

@@ -35,7 +35,7 @@ pub fn parse(text: Str) -> Network {
   var reader = Reader {}
   for index, line in plain.lines() {
     line_number = index + 1
-    reader.read_line(line.trim(), line_number) catch e {
+    reader.read_line(trim(line), line_number) catch e {
       fail Error { line_number, message: e.message }
     }
   }
@@ -76,7 +76,8 @@ fn Reader.read_line(edit self, line: Str, line_number: Int) {
 
 // Whether a trimmed line is a `service` line that has been made a comment.
 fn is_withdrawn_service(line: Str) -> Bool {
-  (keyword, _) = split_word(line.trim_chars(ascii_set("# \t\u{c}")))
+  (_, comment) = unicode.split_prefix_where(line, char => char == '#' or is_gap(char))
+  (keyword, _) = split_word(comment)
   line.starts_with("#") and keyword == "service" and line.contains("|")
 }
 
@@ -103,7 +104,7 @@ fn Reader.station(self, code: Str) -> StationId {
 
 fn Reader.add_track(edit self, text: Str) {
   var stations = List<StationId>()
-  for code in text.words() { stations.push(@station(code)) }
+  for code in words(text) { stations.push(@station(code)) }
 
   if stations.size < 2 { fail mistake("a track needs at least two stations") }
   for at in 1..stations.size {
@@ -114,7 +115,7 @@ fn Reader.add_track(edit self, text: Str) {
 
 fn Reader.add_destinations(edit self, text: Str) {
   if text.is_empty() { fail mistake("'destinations' needs at least one station") }
-  for code in text.words() {
+  for code in words(text) {
     station = @station(code)
     if @destinations.has(station) { fail mistake("{code} is already a destination") }
     @destinations.add(station)
@@ -152,7 +153,7 @@ fn Reader.describe_service(edit self, keyword: Str, rest: Str) {
 
   var draft = @drafts.pop() else fail mistake("'{keyword}' has to follow a service")
   match keyword {
-    "stops" => for word in rest.words() { draft.listed.push(@visit(word)) }
+    "stops" => for word in words(rest) { draft.listed.push(@visit(word)) }
     "color" if draft.color is not none => fail mistake("service {draft.code} already has a color")
     "color" => draft.color = Color.of(rest) else fail mistake("expected a color such as #d7263d")
     _ if not rest.is_empty() => fail mistake("'{keyword}' has to be alone on its line")
@@ -238,8 +239,19 @@ fn check_printable(text: Str) {
   }
 }
 
+// Whether a character parts words. Char.is_space would also take line breaks such as U+2028.
+fn is_gap(char: Char) -> Bool {
+  char is '\t' | '\u{c}' or unicode.category(char) == :space_separator
+}
+
+fn trim(text: Str) -> Str { unicode.trim_where(text, char => is_gap(char)) }
+
+fn words(text: Str) -> List<Str> {
+  unicode.split_where(text, char => is_gap(char)).filter(word => not word.is_empty())
+}
+
 // Splits a trimmed line into its first word and the rest.
 fn split_word(text: Str) -> (Str, Str) {
-  end = text.bytes.find_where(byte => byte.is_space()) else text.size
-  (text[..end], text[end..].trim())
+  (word, rest) = unicode.split_prefix_where(text, char => not is_gap(char))
+  (word, trim(rest))
 }

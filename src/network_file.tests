@@ -119,8 +119,8 @@ test "no word of a file can be made of characters that can't be seen" {
 
   expect refusal(lines.join("\n")) == "accepted"
 
-  // The first of the invisible characters is a space, which would leave no word at all.
-  unseen = each(invisible[1..]) + each("", each(invisible[1..]))
+  // The first two of the invisible characters are spaces, which would leave no word at all.
+  unseen = each(invisible[2..]) + each("", each(invisible[2..]))
   for at, line in lines {
     for word in line.words() {
       var changed = lines.map(unchanged => "{unchanged}")
@@ -132,7 +132,7 @@ test "no word of a file can be made of characters that can't be seen" {
 }
 
 test "a code keeps its invisible characters, if something in it can be seen" {
-  unseen = each(invisible[1..])
+  unseen = each(invisible[2..])
   code = "{unseen}X{unseen}"
   expect parse("{stations}track A B\nservice {code} a | b\nstops A B").services[0].code == code
 }
@@ -221,6 +221,7 @@ test "a mistake in a phrase is refused with its line" {
 table Withdrawal | text: Str {
   touching       | "#"
   spaced         | "# "
+  pasted         | "\u{3000}#\u{a0}"
   doubled        | "## "
   scattered      | "  #\t# #  "
 }

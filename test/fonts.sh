@@ -28,6 +28,13 @@ service W Mmmm | Wwww
   stops A B F G
 END
 
+# A name with each of Unicode's other spaces, which widths.sh can't put in a code.
+spaces=$(
+  printf '\302\240\341\232\200\342\200\257\342\201\237\343\200\200'
+  for last in 00 01 02 03 04 05 06 07 10 11 12; do printf "\342\200\\2$last"; done
+)
+echo "station K W$spaces$spaces$spaces${spaces}W | k" >> railway
+
 "$PROGRAM" railway --out posters
 
 # The list has notes with up to three changes.
@@ -96,4 +103,4 @@ END
 
 timeout 120 chromium --headless --no-sandbox --disable-gpu --user-data-dir="$PWD/profile" \
   --dump-dom "file://$PWD/page.html" > measured 2> log || { cat log; exit 1; }
-grep -qF '86 posters, 0 faults' measured || { tail -c 2000 measured; exit 1; }
+grep -qF '96 posters, 0 faults' measured || { tail -c 2000 measured; exit 1; }

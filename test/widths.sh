@@ -21,16 +21,17 @@ printf 'station A a | a\nstation B b | b\ntrack A B\n' > railway
       for (lead = 64; n >= lead; lead /= 2) { tail = sprintf("%c", 128 + n % 64) tail; n = int(n / 64) }
       return sprintf("%c", 256 - 2 * lead + n) tail
     }
-    # The spaces and other invisible characters, of those that these fonts have.
+    function is_space(n) { return sprintf("%04x", n) ~ /^(00[2a]0|1680|200[0-9a]|202f|205f|3000)$/ }
+    # The other invisible characters, of those that these fonts have.
     function is_unseen(n) {
-      return sprintf("%04x", n) ~ /^(00a[0d]|034f|1680|200.|202[a-f]|205f|206.|fe0.|feff)$/
+      return sprintf("%04x", n) ~ /^(00ad|034f|200[b-f]|202[a-e]|206.|fe0.|feff)$/
     }
     { for (i = 1; i <= NF; i++) { last = split($i, ends, "-"); for (n = hex(ends[1]); n <= hex(ends[last]); n++) chars[n] } }
     END {
       for (key in chars) {
         n = key + 0
         # A code has no space, control character or line separator.
-        if (n <= 32 || (n >= 127 && n < 160) || n == 8232 || n == 8233) continue
+        if (is_space(n) || n < 32 || (n >= 127 && n < 160) || n == 8232 || n == 8233) continue
         four = utf8(n) utf8(n) utf8(n) utf8(n)
         # A code needs something that can be seen, and W has almost no room to spare in the wide font.
         print "service " four four (is_unseen(n) ? "W" : "") " a | b\nstops A B"
