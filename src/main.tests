@@ -661,3 +661,35 @@ test "a pasted space after a code leaves the sample's poster as it is" with scen
     expect run_command("pasted.txt --station MEL") == run_command("own.txt --station MEL")
   })
 }
+
+const express = """
+  station A Aber | Rivermouth
+  station B Bryn | Hill
+  station C Cwm | Valley
+  track A B C
+  service X Cyflym | Express
+    stops A C
+
+  """
+
+const local = "service L Lleol | Local\n  stops A B C\n"
+
+fn colors_from_a(file: Str) -> List<Text> {
+  drawing = reading.elements(printed_from(file).stdout)
+  reading.lines(drawing, reading.signs(drawing)).map(lane => "{lane.plates[0].code} {lane.color}")
+}
+
+test "the palette passes over the color that the file gives a neighbor" with scenarios {
+  with_tool(() => {
+    expect colors_from_a("{express}  color #1668B8\n{local}") == ["X #1668B8", "L #1a8a4a"]
+  })
+}
+
+test "the 11th service doesn't get the color of the 1st, if they share a stop" with scenarios {
+  elsewhere = "station D Dôl | Meadow\nstation E Eglwys | Church\ntrack D E\n"
+    + List.filled_by(9, at => "service S{at + 1} Gwennol | Shuttle\n  stops D E\n").join("")
+
+  with_tool(() => {
+    expect colors_from_a(express + elsewhere + local) == ["X #d7263d", "L #1668b8"]
+  })
+}
