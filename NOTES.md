@@ -22,6 +22,8 @@
 9. With `--width N`, every poster that I get is exactly N wide.
 10. The width never changes which stations, trains and journeys a poster shows.
 11. The stops under a withdrawn service never reach a poster.
+12. The palette never gives a service the color of one that shares a stop with it, while it has a
+    color to spare.
 
 ## Other rules
 - One poster shows every direction. What's "behind" is the part of each train's trip before it calls
@@ -74,7 +76,8 @@
 - A file with no stations is refused, even with `--station`, and no folder is made. A mistake on a
   line is reported first. A file with no services is accepted.
 - A station that no train leaves still gets a poster, which says so.
-- The palette has ten colors, which are given out in the file's order and then repeat.
+- For the palette, two services share a stop only if both call there, and two colors are the same in
+  either case of letters. A color that's only close to one of the palette's doesn't count as it.
 - A service's code is white, or dark where white would have a contrast of less than 3 to 1.
 - A color that's too pale for the paper, with a contrast of less than 2 to 1, is kept, and its line,
   dots and badges get a thin dark edge.

@@ -57,6 +57,13 @@ space. Inside a name or a phrase's words, it's kept as it's written.
 | `destinations CODE CODE …` | The stations that `--changes` may list, in order, on as many lines as you like. None can be repeated. With no such line, every station is a destination, in the file's order. |
 | `phrase KEY WORDS \| WORDS` | Translates the poster's own words, which are otherwise English. The keys are `title`, `no-trains`, `stops`, `passes`, `change-here`, `change-at`, `no-direct`, `direct` and `other-stations`. |
 
+The palette has ten colors. Services with no `color` take theirs in the file's order: the first is
+offered the first color, the second the second, and the eleventh the first again. If a service that
+shares a stop with it has that color, by coming earlier or by a `color` line anywhere in the file, it
+takes the next one round the palette that no such service has. If all ten are taken, it keeps the one
+that it was offered, so two lines can then look alike, until you give one a `color`. A `color` line is
+always obeyed, and a service has one color on all posters.
+
 To withdraw a service, put # before its `service` line and before each line that describes it. A
 comment is taken for a withdrawn service if its first word, after any # signs and spaces, is
 `service`, and it holds a |. From there to the next real `service` line, a `stops`, `color`, `one-way`

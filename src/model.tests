@@ -24,7 +24,8 @@ pub fn service_names(service: Int) -> List<Text> {
   ["Trên {"Cyflym ".repeat(service % 3)}{service}", "Train {service}"]
 }
 
-// The first colors of the palette, and the ones that the services have if the file gives any.
+// The first colors of the palette, and the ones that the services have if the file gives any. No
+// two are alike, so the palette never has to pass one over. That's modeled in palette.tests.
 const palette: List<Text> = ["#d7263d", "#1668b8", "#1a8a4a", "#ee8a00", "#7b3fa0", "#00929f"]
 const own_colors: List<Text> = ["#000000", "#ffd400", "#A0D8F0", "#003366", "#e000e0", "#808080"]
 

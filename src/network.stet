@@ -18,7 +18,7 @@ pub type Color = Text where is_color(it)
 pub data Service {
   code: Text,
   names: Names,
-  color: Color?,
+  color: Color,
   route: List<Visit>,
   is_one_way: Bool,
   is_circular: Bool,

@@ -1,6 +1,7 @@
 // Reads the text file that describes a railway. README.md has its format.
 import unicode
 import ./network { Color, Names, Network, Service, Station, StationId, Visit }
+import ./palette
 import ./phrases { Phrase, Phrases, slot }
 import ./tracks { Tracks }
 
@@ -40,9 +41,10 @@ pub fn parse(text: Str) -> Network {
     }
   }
 
+  colors = palette.choose_colors(reader.drafts.map(draft => draft.color_request()))
   var services = List<Service>()
-  for draft in reader.drafts {
-    services.push(reader.finish_service(draft) catch e {
+  for at, draft in reader.drafts {
+    services.push(reader.finish_service(draft, colors[at]) catch e {
       fail Error { line_number: draft.line_number, message: "service {draft.code} {e.message}" }
     })
   }
@@ -173,7 +175,12 @@ fn Reader.visit(self, word: Str) -> Visit {
   Visit { station: @station(word), is_stop: true }
 }
 
-fn Reader.finish_service(self, draft: ServiceDraft) -> Service {
+fn ServiceDraft.color_request(self) -> palette.Request {
+  stops = @listed.filter(visit => visit.is_stop).map(visit => visit.station)
+  palette.Request { own_color: @color, stops }
+}
+
+fn Reader.finish_service(self, draft: ServiceDraft, color: Color) -> Service {
   // A service stops just where its lines say, and runs along the tracks in between.
   claim if succeeds {
     result.route.filter(visit => visit.is_stop) == draft.listed.filter(visit => visit.is_stop)
@@ -182,9 +189,9 @@ fn Reader.finish_service(self, draft: ServiceDraft) -> Service {
       and result.is_circular == draft.is_circular
   }
 
-  // It goes the way that its lines say, under its own code, names and color.
+  // It goes the way that its lines say, under its own code and names, in the color that it's given.
   claim if succeeds {
-    (result.code, result.names, result.color) == (draft.code, draft.names, draft.color)
+    (result.code, result.names, result.color) == (draft.code, draft.names, color)
       and every visit in draft.listed { result.route.has(visit) }
   }
 
@@ -197,7 +204,7 @@ fn Reader.finish_service(self, draft: ServiceDraft) -> Service {
     })
   }
 
-  ServiceDraft { code, names, color, is_one_way, is_circular, .. } = draft
+  ServiceDraft { code, names, is_one_way, is_circular, .. } = draft
   Service { code, names, color, route, is_one_way, is_circular }
 }
 

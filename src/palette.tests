@@ -76,6 +76,11 @@ test "each service has the color that the rule gives it, on every poster" (seed:
   expect printed_colors(trains) == expected_colors(trains)
 }
 
+test "a station that a service only runs through isn't one of its stops" {
+  lines = "service X a | b; stops A (B) C; color #1668b8; service L a | b; stops B D"
+  expect samples.railway("track A B C D; {lines}").services[1].color == "#1668b8"
+}
+
 test "two services at a stop look alike only by the file's choice, or for want of colors" (
   seed: u64,
 ) {

@@ -27,7 +27,7 @@ test "the key names the services that leave or are changed to, once each, and no
   expect not poster_of("H", lines).contains("Train stops")
 }
 
-test "the palette has ten colors, and then repeats" {
+test "the palette has ten colors, and repeats once they're all at a stop" {
   services = List.filled_by(12, at => "service S{at} a | b; stops A B").join("; ")
   drawing = reading.elements(poster_of("A", "track A B; {services}"))
   colors = reading.lines(drawing, reading.signs(drawing)).map(line => line.color)

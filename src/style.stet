@@ -11,12 +11,6 @@ pub const rule_color = "#d3d8e0"
 pub const white = "#ffffff"
 pub const yellow = "#ffd45c"
 
-// For services that have no color of their own.
-const palette: List<Text> = [
-  "#d7263d", "#1668b8", "#1a8a4a", "#ee8a00", "#7b3fa0",
-  "#00929f", "#d1459a", "#8a5a2b", "#6f7f12", "#56647a",
-]
-
 // How two names are set, one above the other.
 pub data NameStyle {
   first: Font,
@@ -71,24 +65,17 @@ pub data Badge { service: ServiceId, code: Text, color: Text }
 const badge_font = Font { size: 12, is_bold: true }
 const badge_height = 20
 
-// Whether a badge has its own service's code, and the color that the file or the palette gives it.
+// Whether a badge has its own service's code and color.
 pub spec fn is_true_badge(badge: Badge, railway: Network) -> Bool {
   service = railway.services.get(Int(badge.service)) else return false
-  badge.code == service.code and match service.color {
-    some(color) => badge.color == color
-    none => badge.color == palette[Int(badge.service) % 10]
-  }
+  badge.code == service.code and badge.color == service.color
 }
 
 pub fn Badge.new(railway: Network, id: ServiceId) -> Badge {
   claim result.service == id and is_true_badge(result, railway)
 
   service = railway.services[id]
-  Badge {
-    service: id,
-    code: service.code,
-    color: service.color else palette[Int(id) % palette.size],
-  }
+  Badge { service: id, code: service.code, color: service.color }
 }
 
 pub fn Badge.width(self) -> Int {
