@@ -693,3 +693,24 @@ test "the 11th service doesn't get the color of the 1st, if they share a stop" w
     expect colors_from_a(express + elsewhere + local) == ["X #d7263d", "L #1668b8"]
   })
 }
+
+test "an Arabic title ends at the right margin" with scenarios {
+  file = """
+    phrase title القطارات المغادرة من هذه المحطة | Trains from here
+    station A فاس | Fes
+    station B مكناس | Meknes
+    track A B
+    service L محلي | Local
+      stops A B
+    """
+
+  with_tool(() => {
+    drawing = reading.elements(printed_from(file, "--width 1200").stdout)
+    expect drawing[0].get("viewBox") == "-60 -124 1200 412"
+
+    // The page begins at -60, so this is 1152 from its left edge.
+    titles = drawing.filter(element => element.is_a("title"))
+    expect titles.map(title => "{title.get("text-anchor")} at {title.get("x")}")
+      == ["end at 1092", "end at 1092"]
+  })
+}
