@@ -282,8 +282,10 @@ fn check_nothing_is_covered(drawing: [Element]) {
   expect reading.view(drawing) == page
 
   lanes = drawing.filter(element => element.is_a("lane"))
-  texts =
-    drawing.filter(element => element.get("text-anchor") == "start").map(text => text.bounds())
+  texts = drawing
+    .filter(element => element.get("text-anchor") is "start" | "end")
+    .map(text => text.bounds())
+
   symbols = drawing.filter(element => element.get("class") is "dot" | "badge" | "halo" | "rule")
   shapes =
     symbols.map(symbol => symbol.bounds()) + lanes.flat_map(lane => lane.pieces(is_squared: false))
@@ -361,8 +363,10 @@ fn check_edges(drawing: [Element]) {
   expect header == Bounds { ..page, bottom: header.bottom }
   expect panel == Bounds { ..page, top: panel.top }
 
-  titles = drawing.filter(element => element.is_a("title"))
-  expect titles.map(title => title.bounds().right).max() == page.right - 48
+  // A text's width depends on the viewer's font, so only its anchor is sure to be where it's put.
+  for title in drawing.filter(element => element.is_a("title")) {
+    expect title.get("text-anchor") == "end" and title.int("x") == page.right - 48
+  }
 }
 
 // Compares a poster of a given width with the same one at its own width.

@@ -53,7 +53,12 @@ pub fn Element.bounds(self) -> Bounds {
 
   size = @int("font-size")
   width = text_width.room_for(@words(), size)
-  left = if @get("text-anchor") == "middle" { x - width / 2 } else { x }
+  left = match @get("text-anchor") {
+    "middle" => x - width / 2
+    "end" => x - width
+    else => x
+  }
+
   around(left, y - size * 8 / 10, left + width, y + size * 2 / 10, 0)
 }
 

@@ -1,7 +1,7 @@
 #!/bin/sh
 # Has a real browser measure every text on some awkward posters, in the usual font and in a wide one.
-# No text may touch another, cross a lane or leave the page, and the paper has to be shown at the
-# file's width. It runs in an empty folder.
+# No text may touch another, cross a lane or leave the page, each line of a title has to end at the
+# right margin, and the paper has to be shown at the file's width. It runs in an empty folder.
 set -eu
 
 if ! command -v chromium > /dev/null; then
@@ -20,6 +20,7 @@ station G i | illicit little frill, trill - (lift)
 track A B C D
 track B E
 track B F G
+phrase no-trains 京都発の列車はありません | אין רכבות מכאן (T2)
 service RE70 Ωμέγα | Omega
   stops A D
 service S1 Один | One
@@ -46,6 +47,7 @@ service MW Mm | Ww
   stops E H
 service Ω Oo | Oo
   stops H J
+phrase title القطارات المغادرة من هذه المحطة | Поїзди з цієї станції
 phrase other-stations ДРУГИЕ СТАНЦИИ ЖЕЛЕЗНОЙ ДОРОГИ | WWW MMM www mmm
 END
 
@@ -85,10 +87,16 @@ for (const svg of posters) {
   const shown = svg.querySelector(".paper").getBoundingClientRect().width;
   if (Math.abs(shown - svg.getAttribute("width")) > 0.01) faults.push(`${shown} wide`);
 
+  const page = svg.viewBox.baseVal;
+  for (const title of svg.querySelectorAll(".title")) {
+    const { x, width } = title.getBBox(), gap = page.x + page.width - x - width;
+    if (Math.abs(gap - 48) > 1) faults.push(`${title.textContent} ends ${Math.round(gap)} from the edge`);
+  }
+
   const texts = [...svg.querySelectorAll("text")], boxes = texts.map(box), lanes = lanePoints(svg);
   texts.forEach((text, at) => {
     const isCode = text.classList.contains("code");
-    const room = isCode ? text.previousElementSibling.getBBox() : svg.viewBox.baseVal;
+    const room = isCode ? text.previousElementSibling.getBBox() : page;
     const obstacles = boxes.slice(0, at).concat(isCode ? [] : lanes);
     if (!holds(room, boxes[at]) || obstacles.some(other => touch(other, boxes[at]))) {
       faults.push(text.textContent);
