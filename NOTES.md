@@ -53,9 +53,11 @@
 - The list has as many columns as fit the poster, all as wide as its widest entry, and is read
   downward. The entries are shared out evenly, and the columns on the left take any that are over.
   A poster needs more width for its list only if one entry or the heading does.
+- Each line of the title, or of the words that no trains leave, ends at the right margin, in any script
+  and font, with or without `--width`.
 - With `--width N`, a poster that needs less than N keeps the size of all that's on it. The header and
-  the key's panel reach from edge to edge, the title is at the right margin and the strip is at the
-  left. The list and the key take as many columns as fit, and the rest is blank.
+  the key's panel reach from edge to edge, and the strip is at the left. The list and the key take as
+  many columns as fit, and the rest is blank.
 - A poster that needs N or more is laid out as it is without `--width`. It's then scaled as a whole to
   be N wide, and its height is rounded up to a whole number. The run succeeds, and says nothing of it.
 - `destinations` lines choose the list's stations and their order. They don't limit the strip's

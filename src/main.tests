@@ -558,7 +558,7 @@ const rivermouth_poster = """
   <rect class="header" x="-60" y="-124" width="502" height="124" rx="0" fill="#16233b"/>
   <text class="origin" x="-12" y="-69" font-size="34" font-weight="bold" text-anchor="start" fill="#ffffff">Aber</text>
   <text class="origin" x="-12" y="-34" font-size="26" font-weight="normal" text-anchor="start" fill="#ffffff">Rivermouth</text>
-  <text class="title" x="210" y="-56" font-size="18" font-weight="bold" text-anchor="start" fill="#ffd45c">Trains from here</text>
+  <text class="title" x="394" y="-56" font-size="18" font-weight="bold" text-anchor="end" fill="#ffd45c">Trains from here</text>
   <rect class="rule" x="0" y="83" width="32" height="2" rx="0" fill="#d3d8e0"/>
   <text class="station" x="40" y="80" font-size="16" font-weight="bold" text-anchor="start" fill="#16233b">Bryn</text>
   <text class="station" x="40" y="98" font-size="14" font-weight="normal" text-anchor="start" fill="#4b566b">Hill</text>

@@ -40,6 +40,7 @@ const title_style = NameStyle {
   spacing: 22,
   first_color: yellow,
   second_color: yellow,
+  anchor: :end,
 }
 
 // The header ends at y = 0, where the lanes begin.
@@ -291,11 +292,10 @@ fn Poster.document(self, file_width: Width?) -> Text {
 
 fn Poster.header(self, page: Area) -> Html {
   y = -header_height / 2
-  title_x = page.x + page.width - margin - title_style.room_for(@title)
   Html.join([
     svg.rectangle("header", Area { ..page, height: header_height }, ink),
     origin_style.write("origin", @origin, Point { x: page.x + margin, y }),
-    title_style.write("title", @title, Point { x: title_x, y }),
+    title_style.write("title", @title, Point { x: page.x + page.width - margin, y }),
   ])
 }
 

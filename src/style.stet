@@ -3,7 +3,7 @@ import colors
 import markup
 import ./layout { Point, Turn }
 import ./network { Names, Network, ServiceId }
-import ./svg { Area, Font }
+import ./svg { Anchor, Area, Font }
 
 pub const ink = "#16233b"
 pub const soft_ink = "#4b566b"
@@ -18,20 +18,21 @@ pub data NameStyle {
   spacing: Int,
   first_color: Text = ink,
   second_color: Text = soft_ink,
+  anchor: Anchor = :start,
 }
 
 pub fn NameStyle.room_for(self, names: Names) -> Int {
   max(@first.room_for(names.first), @second.room_for(names.second))
 }
 
-// Writes both names to the right of `at`, centered on its height. A phrase may have only a first.
+// Writes both names anchored at `at`, and centered on its height. A phrase may have only a first.
 pub fn NameStyle.write(self, class: Str, names: Names, at: Point) -> Html {
   if names.second.is_empty() {
-    return svg.text(class, names.first, at, @first, @first_color)
+    return svg.text(class, names.first, at, @first, @first_color, @anchor)
   }
 
-  first = svg.text(class, names.first, at.moved(0, -@spacing / 2), @first, @first_color)
-  second = svg.text(class, names.second, at.moved(0, @spacing / 2), @second, @second_color)
+  first = svg.text(class, names.first, at.moved(0, -@spacing / 2), @first, @first_color, @anchor)
+  second = svg.text(class, names.second, at.moved(0, @spacing / 2), @second, @second_color, @anchor)
   "{first}{second}"
 }
 

@@ -55,7 +55,7 @@ pub fn arrow(center: Point, color: Str) -> Html {
     """
 }
 
-pub type Anchor = start | middle
+pub type Anchor = start | middle | end
 
 // Writes one line of text, whose middle is at the height of `at`.
 pub fn text(

@@ -20,7 +20,6 @@ station G i | illicit little frill, trill - (lift)
 track A B C D
 track B E
 track B F G
-phrase no-trains 京都発の列車はありません | אין רכבות מכאן (T2)
 service RE70 Ωμέγα | Omega
   stops A D
 service S1 Один | One
@@ -47,7 +46,6 @@ service MW Mm | Ww
   stops E H
 service Ω Oo | Oo
   stops H J
-phrase title القطارات المغادرة من هذه المحطة | Поїзди з цієї станції
 phrase other-stations ДРУГИЕ СТАНЦИИ ЖЕЛЕЗНОЙ ДОРОГИ | WWW MMM www mmm
 END
 
@@ -56,11 +54,26 @@ END
 # All of these are scaled down at the first width, some at the second and none at the third.
 for width in 400 1000 3000; do "$PROGRAM" longer --changes 3 --width $width --out "width$width"; done
 
+# The room that's left for these titles is far more than they take. No train leaves C.
+cat > titled <<'END'
+phrase title القطارات المغادرة من هذه المحطة | Поїзди з цієї станції
+phrase no-trains 京都発の列車はありません | אין רכבות מכאן (T2)
+station A فاس | Fes
+station B مكناس | Meknes
+station C Рабат | Rabat
+track A B C
+service L محلي | Local
+  stops A B
+END
+
+"$PROGRAM" titled --out titles
+for width in 400 1200; do "$PROGRAM" titled --width $width --out "titles$width"; done
+
 {
   echo '<!doctype html><meta charset="utf-8"><style>.wide text { font-family: "DejaVu Sans" }</style>'
-  cat posters/*.svg lists/*.svg width*/*.svg
+  cat posters/*.svg lists/*.svg width*/*.svg titles*/*.svg
   echo '<div class="wide">'
-  cat posters/*.svg lists/*.svg width*/*.svg
+  cat posters/*.svg lists/*.svg width*/*.svg titles*/*.svg
   cat <<'END'
 </div><script>
 const touch = (a, b) =>
@@ -72,6 +85,12 @@ const holds = (a, b) =>
 function box(text) {
   const { x, width } = text.getBBox(), size = Number(text.getAttribute("font-size"));
   return { x, width, y: Number(text.getAttribute("y")) - 0.8 * size, height: size };
+}
+
+// Where a text's rightmost character ends. Its box would be rounded out to the screen's pixels.
+function rightEnd(text) {
+  const extents = Array.from({ length: text.getNumberOfChars() }, (_, at) => text.getExtentOfChar(at));
+  return Math.max(...extents.map(({ x, width }) => x + width));
 }
 
 function lanePoints(svg) {
@@ -89,8 +108,8 @@ for (const svg of posters) {
 
   const page = svg.viewBox.baseVal;
   for (const title of svg.querySelectorAll(".title")) {
-    const { x, width } = title.getBBox(), gap = page.x + page.width - x - width;
-    if (Math.abs(gap - 48) > 1) faults.push(`${title.textContent} ends ${Math.round(gap)} from the edge`);
+    const gap = page.x + page.width - rightEnd(title);
+    if (Math.abs(gap - 48) > 0.01) faults.push(`${title.textContent} ends ${gap} from the edge`);
   }
 
   const texts = [...svg.querySelectorAll("text")], boxes = texts.map(box), lanes = lanePoints(svg);
@@ -111,4 +130,4 @@ END
 
 timeout 120 chromium --headless --no-sandbox --disable-gpu --user-data-dir="$PWD/profile" \
   --dump-dom "file://$PWD/page.html" > measured 2> log || { cat log; exit 1; }
-grep -qF '96 posters, 0 faults' measured || { tail -c 2000 measured; exit 1; }
+grep -qF '114 posters, 0 faults' measured || { tail -c 2000 measured; exit 1; }
