@@ -714,3 +714,14 @@ test "an Arabic title ends at the right margin" with scenarios {
       == ["end at 1092", "end at 1092"]
   })
 }
+
+test "a code that reads like an earlier one is refused" with scenarios {
+  (first, second) = each(("X", "X\u{200b}"), ("\u{e9}", "e\u{301}"))
+  file =
+    express.replace("service X", "service {first}") + local.replace("service L", "service {second}")
+  with_tool(() => {
+    refused = printed_from(file)
+    expect refused.exit_code == 1 and refused.stdout == ""
+    expect refused.stderr.starts_with("strips: line 7: there's already a service ")
+  })
+}
