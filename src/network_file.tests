@@ -1,3 +1,5 @@
+import random
+
 const stations = """
   station A Un | One
   station B Dau | Two
@@ -324,4 +326,47 @@ test "the rest of Unicode's white space doesn't part words" {
   other = each("\u{b}", "\u{85}", "\u{2028}", "\u{2029}")
   line = each("~", "~track A B", "track~A B", "track A~B", "track A B~", "service X~a b | c")
   expect refusal(line.replace("~", other)).starts_with("5: ")
+}
+
+// Each row has the ways to spell what a passenger sees as one letter.
+const spellings: List<List<Text>> = [
+  ["X"],
+  ["x"],
+  ["\u{425}"],   // Cyrillic
+  ["\u{ff38}"],  // Full-width
+  ["e"],
+  ["\u{e9}", "e\u{301}", "e\u{341}", "e\u{34f}\u{301}"],
+  ["\u{e8}", "e\u{300}"],
+  ["\u{1ec7}", "\u{ea}\u{323}", "e\u{323}\u{302}", "e\u{302}\u{323}", "e\u{302}\u{200b}\u{323}"],
+  ["\u{c5}", "\u{212b}", "A\u{30a}"],
+  ["\u{d55c}", "\u{1112}\u{1161}\u{11ab}"],
+]
+
+// Spells these rows' letters in any way, with invisible characters here and there.
+fn spelled(edit rng: random.Rng, letters: [Int]) -> Text {
+  unseen = invisible[2..] + List.filled(10, "")
+  var code = "{unseen[rng.below(unseen.size)]}"
+  for letter in letters {
+    code.add(spellings[letter][rng.below(spellings[letter].size)])
+    code.add(unseen[rng.below(unseen.size)])
+  }
+
+  code
+}
+
+test "a code is refused just if it reads like an earlier one" (seed: u64) {
+  var rng = random.new(seed), file = "track A B\n"
+  var seen = Set<List<Int>>()
+  loop {
+    letters = List.filled_by(1 + rng.below(2), _ => Int(rng.below(spellings.size)))
+    code = spelled(edit rng, letters)
+    file.add("service {code} a | b\nstops A B\n")
+    if seen.has(letters) {
+      expect refusal(file) == "{6 + 2 * seen.size}: there's already a service {code}"
+      return
+    }
+
+    expect parse(stations + file).services.last()?.code == code
+    seen.add(letters)
+  }
 }
