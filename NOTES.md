@@ -71,7 +71,8 @@
   the way to its end, whichever train comes first. Of two that are the same, one is drawn.
 - Both names are printed even if they're the same. A name can't be blank or all invisible characters,
   or hold a | or a control character.
-- A service's code can't be all invisible characters either, or hold a control character.
+- A service's code can't be all invisible characters either, or hold a control character. The
+  invisible characters are those that Unicode calls default ignorable. A code is printed with them.
 - A name or a phrase is set in the direction of its first letter, and a name inside a phrase keeps
   its own. To set one from right to left though it begins with a Latin word, put U+200F first.
 - A line of the file may end in LF, CR LF or CR.

@@ -57,6 +57,11 @@ space. Inside a name or a phrase's words, it's kept as it's written.
 | `destinations CODE CODE …` | The stations that `--changes` may list, in order, on as many lines as you like. None can be repeated. With no such line, every station is a destination, in the file's order. |
 | `phrase KEY WORDS \| WORDS` | Translates the poster's own words, which are otherwise English. The keys are `title`, `no-trains`, `stops`, `passes`, `change-here`, `change-at`, `no-direct`, `direct` and `other-stations`. |
 
+No two services can have the same code. Codes are the same if they match once invisible characters
+are dropped and accents are spelled one way, and the later one is refused. `X` and `x` still differ.
+So do look-alike letters of different scripts, such as a Latin X and a Cyrillic Х, though their badges
+read alike.
+
 The palette has ten colors. Services with no `color` take theirs in the file's order: the first is
 offered the first color, the second the second, and the eleventh the first again. If a service that
 shares a stop with it has that color, by coming earlier or by a `color` line anywhere in the file, it

@@ -26,6 +26,7 @@ type Reader {
   station_ids: Map<Text, StationId> = Map(),  // The keys are codes in lower case.
   tracks: Tracks = Tracks(),
   drafts: List<ServiceDraft> = [],
+  service_codes: Set<Text> = Set(),  // As they're seen.
   withdrawn_line: Int? = none,  // The number of the latest `service` line, if it's commented out.
   destinations: Set<StationId> = Set(),
   phrases: Phrases = Phrases {},
@@ -143,7 +144,9 @@ fn Reader.add_service(edit self, text: Str, line_number: Int) {
   (code, names) = split_word(text)
   check_printable(code)
   if looks_blank(code) { fail mistake("a service's code is blank") }
-  if @drafts.any(draft => draft.code == code) { fail mistake("there's already a service {code}") }
+  seen = as_seen(code)
+  if @service_codes.has(seen) { fail mistake("there's already a service {code}") }
+  @service_codes.add(seen)
   @drafts.push(ServiceDraft { line_number, code, names: parse_names(names) })
   @withdrawn_line = none
 }
@@ -234,6 +237,12 @@ fn parse_names(text: Str) -> Names {
 
 fn looks_blank(text: Str) -> Bool {
   text.chars.all(char => char.is_space() or unicode.is_default_ignorable(char))
+}
+
+// Drops the invisible characters, and spells the accents one way. The dropping comes first, since
+// an invisible character between two accents would keep them from being put in order.
+fn as_seen(code: Str) -> Text {
+  unicode.nfd(unicode.split_where(code, char => unicode.is_default_ignorable(char)).join(""))
 }
 
 // Refuses what an SVG can't hold or show, since a name with one of these wouldn't be printed whole.

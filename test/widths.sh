@@ -9,7 +9,7 @@ if ! command -v chromium > /dev/null || [ -z "$(fc-list 'DejaVu Sans')" ]; then
   exit 0
 fi
 
-printf 'station A a | a\nstation B b | b\ntrack A B\n' > railway
+printf 'station A a | a\nstation B b | b\ntrack A B\n' > stations
 { fc-list -f '%{charset}\n' 'DejaVu Sans'; fc-list -f '%{charset}\n' 'Liberation Sans'; } |
   LC_ALL=C awk '
     function hex(digits,  n, at) {
@@ -34,13 +34,20 @@ printf 'station A a | a\nstation B b | b\ntrack A B\n' > railway
         if (is_space(n) || n < 32 || (n >= 127 && n < 160) || n == 8232 || n == 8233) continue
         four = utf8(n) utf8(n) utf8(n) utf8(n)
         # A code needs something that can be seen, and W has almost no room to spare in the wide font.
-        print "service " four four (is_unseen(n) ? "W" : "") " a | b\nstops A B"
+        code = four four (is_unseen(n) ? "W" : "")
+        # Codes that read alike, such as those of K and the Kelvin sign, need separate railways.
+        file = is_unseen(n) ? "services-unseen-" n : "services-" int(n / 64)
+        print "service " code " a | b\nstops A B" >> file
+        close(file)
       }
-    }' >> railway
+    }'
 
 {
   echo '<!doctype html><meta charset="utf-8"><div hidden>'
-  "$PROGRAM" railway --station A | grep -E 'class="(badge|code)"' | sed -e '1i<svg>' -e '$a</svg>'
+  for services in services-*; do
+    cat stations "$services" > railway
+    "$PROGRAM" railway --station A
+  done | grep -E 'class="(badge|code)"' | sed -e '1i<svg>' -e '$a</svg>'
   cat <<'END'
 </div><script>
 const pen = document.createElement("canvas").getContext("2d"), rooms = new Map(), faults = new Set();
@@ -66,5 +73,5 @@ END
 
 timeout 120 chromium --headless --no-sandbox --disable-gpu --user-data-dir="$PWD/profile" \
   --dump-dom "file://$PWD/page.html" > measured 2> log || { cat log; exit 1; }
-grep -qF "$(grep -ac '^service' railway) characters, too wide: []" measured ||
+grep -qF "$(cat services-* | grep -ac '^service') characters, too wide: []" measured ||
   { tail -c 2000 measured; exit 1; }
