@@ -112,6 +112,11 @@ Proved, for every railway:
   journey with a change. Without `--changes`, it's empty.
 - **The key** has the badge and names of every service that's on a line or in a note. That it has no
   stray or repeated entry is only tested.
+- **Colors.** Given each service's stops and `color` line, the colors are chosen by the rule above. A
+  `color` line is obeyed. The palette gives a service the color of an earlier one that shares a stop
+  with it, or of one there with a `color` line, only if the services at its stops have all ten. Every
+  badge has its service's one color. Passing the file's stops and `color` lines to that choice, and
+  its colors back to the services, is only tested, on railways of up to 25 services.
 - **Width.** With `--width N`, the last step of drawing is told to make the poster N wide, and never
   to enlarge it. Every entry in the list is given a position, if the widest fits. That the poster
   comes out N wide, and is scaled down only when it needs more, is only tested.
@@ -120,7 +125,8 @@ Checked at run time: a color is #rrggbb, a route has at least two stations, a ci
 it begins, and the list's widest entry fits the poster.
 
 Only tested:
-- Reading the file and the command line, and what's refused in them.
+- Reading the file and the command line, and what's refused in them. That includes withdrawn
+  services, Unicode's spaces and codes that read alike.
 - That the way between two stops is the shortest, and is refused only for a tie or a missing track.
 - Which of two equally good journeys is chosen.
 - The wording of the title, the notes and the key's symbols, and putting a station's names into the
@@ -135,6 +141,8 @@ Only tested:
 - That the SVG itself is N wide with `--width N`, has the same strip and words as without it, and
   keeps its proportions if it's scaled down. Generated posters of any width get the picture's checks
   too, and Chromium measures some. The key's number of columns has only a few examples.
+- That each line of the title ends at the right margin. Generated posters are checked for it, and
+  Chromium measures some.
 - That names fit. They're never cut or wrapped, but the room for them is a generous estimate, since
   the viewer picks the font. Tests in Chromium measure some awkward posters, and each character of
   Liberation Sans and DejaVu Sans that a service's code may hold. Other fonts, such as those for
