@@ -1,11 +1,7 @@
 # Notes
 
 ## Open questions about the spec
-- What should `--width N` do with a poster that needs more than N? The ticket only speaks of spare
-  room. Cutting or widening it would break rule 5, 9 or 10, and refusing would leave a station with
-  no poster, so it's scaled down. Its print is then smaller, and there's no least size: with
-  `--changes 2`, the sample's widest is at 83% for 1200, and 28% for 400. Should one that's too small
-  to read be refused? If so, what's too small?
+None.
 
 ## Rules that must always hold
 1. If a line has a dot at my station, that train stops there. If it stops there, it has a dot.
@@ -60,6 +56,7 @@
   many columns as fit, and the rest is blank.
 - A poster that needs N or more is laid out as it is without `--width`. It's then scaled as a whole to
   be N wide, and its height is rounded up to a whole number. The run succeeds, and says nothing of it.
+  There's no least size, since its size in print is the printer's choice.
 - `destinations` lines choose the list's stations and their order. They don't limit the strip's
   notes, or where a passenger may change. A mistake in one is refused even without `--changes`.
 - The trunk is the way that the most trains take, and then the longest. Each direction out of the
