@@ -17,13 +17,19 @@ it there's no list, and a journey has at most one change.
 
 With `--width N`, where N is a whole number from 400 to 10000, every poster is N wide, in the SVG's
 own units, and as tall as it needs to be. The list and the key take as many columns as fit, and spare
-room is left blank. A poster that needs more than N is scaled down whole, so nothing is lost, but its
-print is smaller. To keep all the print at one size, choose an N that's at least the width of the
-widest poster without `--width`. For the sample with `--changes 2`, that's 1444.
+room is left blank. A poster that needs more than N keeps its layout and is scaled down whole, with
+its height rounded up to a whole number. Nothing is lost, but its print is smaller. There's no warning
+and no least size, since its size in print is the printer's choice. To keep all the print at one size,
+choose an N that's at least the width of the widest poster without `--width`. For the sample with
+`--changes 2`, that's 1444.
 
-It exits with 1 for a mistake in the network file, and names the line, or for a file with no stations.
-It exits with 2 for a wrong command line or a file that can't be read, and with 3 if it can't write a
-poster.
+`--out` makes its folder and replaces posters of the same name, but never the network file. It leaves
+other files alone, such as the poster of a station that has closed.
+
+It exits with 1 for a mistake in the network file, and names the line. A file with no other mistake
+is refused in the same way if it has no stations, and no folder is made, but it needn't have any
+services. It exits with 2 for a wrong command line or a file that can't be read, and with 3 if it
+can't write a poster.
 
 ## The network file
 
@@ -54,7 +60,7 @@ space. Inside a name or a phrase's words, it's kept as it's written.
 | `color #rrggbb` | Its color, in place of one from the palette. A second `color` line is refused, even if it's the same. |
 | `one-way` | It runs only in the listed direction. Otherwise it runs both ways. |
 | `circular` | It ends where it begins, and passengers can stay on past there. |
-| `destinations CODE CODE …` | The stations that `--changes` may list, in order, on as many lines as you like. None can be repeated. With no such line, every station is a destination, in the file's order. |
+| `destinations CODE CODE …` | The stations that `--changes` may list, in order, on as many lines as you like. None can be repeated, even without `--changes`. With no such line, every station is a destination, in the file's order. They don't limit the strip's notes, or where a passenger may change. |
 | `phrase KEY WORDS \| WORDS` | Translates the poster's own words, which are otherwise English. The keys are `title`, `no-trains`, `stops`, `passes`, `change-here`, `change-at`, `no-direct`, `direct` and `other-stations`. |
 
 No two services can have the same code. Codes are the same if they match once invisible characters
