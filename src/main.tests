@@ -2,27 +2,21 @@
 import server/scenarios {
   CommandResult, main_host, read_file, run_command, start_command, write_file,
 }
+import ./command/railways { express, line, local, stations, valleys }
 import ./reading
 
-const line = """
-  station A Aber | Mouth
-  station B Bryn <1> | Hill & Dale
-  station C Cwm | Valley
-  track A B C
-  service X Cyflym | Express
-    stops A C
-  """
-
 fn with_tool(scene: fn()) {
-  scenarios.run(main, autostart: false, files: [("line", line), ("bad", "\ntrack A B")], scene)
+  files = [("line", (line(3) + express).bytes), ("bad", "\ntrack A B".bytes)]
+  scenarios.run(main, autostart: false, files: files, scene)
 }
 
 test "a station's poster is printed" with scenarios {
   with_tool(() => {
+    write_file("line", line(3).replace("Bryn | Hill", "Bryn <1> | Hill & Dale") + express)
     printed = run_command("line --station a")
     expect printed.exit_code == 0 and printed.stderr == ""
     expect printed.stdout.starts_with("<svg ") and printed.stdout.ends_with("</svg>\n")
-    expect printed.stdout.contains("<title>Aber / Mouth</title>")
+    expect printed.stdout.contains("<title>Aber / Rivermouth</title>")
     expect printed.stdout.contains(">Bryn &lt;1&gt;<")
       and printed.stdout.contains(">Hill &amp; Dale<")
     expect printed.stdout.count(`class="dot"`) == 2
@@ -38,7 +32,7 @@ test "a station where no train stops has a poster that says so" with scenarios {
 
 test "a file with stations and no services is accepted" with scenarios {
   with_tool(() => {
-    write_file("rail.txt", "station A Canol | Central\nstation B Bryn | Hill\ntrack A B\n")
+    write_file("rail.txt", line(2))
     expect run_command("rail.txt --out posters") == CommandResult {}
     expect read_file("posters/A.svg") is not none and read_file("posters/B.svg") is not none
   })
@@ -77,11 +71,11 @@ test "old posters are replaced, and other files are left alone" with scenarios {
 
 test "the network file is never replaced" with scenarios {
   with_tool(() => {
-    write_file("B.svg", line)
+    write_file("B.svg", line(3) + local)
     expect run_command("B.svg -o .")
       == CommandResult { exit_code: 2, stderr: "strips: B.svg would replace the network file\n" }
 
-    expect read_file("B.svg") == line and read_file("A.svg") is none
+    expect read_file("B.svg") == line(3) + local and read_file("A.svg") is none
   })
 }
 
@@ -165,14 +159,9 @@ fn lines_from_a(file: Str) -> List<Text> {
   })
 }
 
+// The express skips B, and there's another way to get there.
 const two_ways = """
-  station A Canol | Central
-  station B Bryn | Hill
-  station C Cwm | Valley
-  station D Dôl | Meadow
-  station E Eglwys | Church
-  station F Ffordd | Road
-  track A B C D
+  {stations(6)}track A B C D
   track A E F B
   service X Cyflym | Express
   stops A D
@@ -208,16 +197,7 @@ test "it has every direct service in the file's order, and the railway's words" 
 }
 
 test "it points to the same train, if that turns back and stops there" with scenarios {
-  file = """
-    station A Canol | Central
-    station B Bryn | Hill
-    station C Cwm | Valley
-    track A B C
-    service T Tro | Turnback
-    stops A C B
-    one-way
-    """
-
+  file = line(3) + "service T Tro | Turnback\nstops A C B\none-way"
   with_tool(() => {
     expect lines_from_a(file) == ["T: Bryn T Direct train, Cwm •, Bryn •"]
   })
@@ -225,16 +205,7 @@ test "it points to the same train, if that turns back and stops there" with scen
 
 test "a train that turns back has one line, whichever end its stops are listed from"
     with scenarios {
-  file = """
-    station A Canol | Central
-    station B Bryn | Hill
-    station C Cwm | Valley
-    station D Dôl | Meadow
-    track A B C D
-    service T Tro | Turnback
-
-    """
-
+  file = line(4) + "service T Tro | Turnback\n"
   with_tool(() => {
     for stops in ["B A B C D", "D C B A B"] {
       expect lines_from_a("{file}stops {stops}\n") == ["T: Bryn •, Cwm •, Dôl •"]
@@ -243,17 +214,7 @@ test "a train that turns back has one line, whichever end its stops are listed f
 }
 
 test "a repeated destination is refused, even without --changes" with scenarios {
-  file = """
-    station A Aber | Rivermouth
-    station B Bryn | Hill
-    station C Cwm | Valley
-    track A B C
-    service L Lleol | Local
-      stops A B C
-    destinations C B
-    destinations C
-    """
-
+  file = line(3) + local + "destinations C B\ndestinations C"
   with_tool(() => {
     write_file("railway.txt", file)
     expect run_command("railway.txt --out posters")
@@ -306,25 +267,8 @@ fn advice_from_a(file: Str, changes: Int) -> Advice {
   }
 }
 
-const five_stations = """
-  station A Aber | Rivermouth
-  station B Bryn | Hill
-  station C Cwm | Valley
-  station D Dôl | Meadow
-  station E Eglwys | Church
-
-  """
-
-const eight_stations = """
-  {five_stations}station F Ffordd | Road
-  station G Glan | Shore
-  station H Hafod | Upland
-
-  """
-
 const shuttles = """
-  {eight_stations}station I Ynys | Island
-  track A B C D E
+  {stations(9)}track A B C D E
   track B F G H I
   service X Cyflym | Express
     stops A B D
@@ -410,7 +354,7 @@ test "a longer journey is listed if it has fewer changes" with scenarios {
     """
 
   with_tool(() => {
-    expect advice_from_a(eight_stations + services, 2) == Advice {
+    expect advice_from_a(stations(8) + services, 2) == Advice {
       listed: [
         "Cwm [K L] Change at Bryn/Hill",
         "Dôl [P Q] Change at Eglwys/Church",
@@ -441,23 +385,10 @@ test "the list has a station that a circle's strip leaves out, but none that tra
     """
 
   with_tool(() => {
-    expect advice_from_a(five_stations + services, 3)
+    expect advice_from_a(stations(5) + services, 3)
       == Advice { listed: ["Dôl [O S] Change at Cwm/Valley"], highlighted: ["Cwm"], key: "O S" }
   })
 }
-
-const valleys: [u8] = embed "../examples/valleys.txt"
-
-const meadow = """
-  station A Aber | Rivermouth
-  station B Bryn | Hill
-  station C Cwm | Valley
-  station D Dôl | Meadow
-  track A B C D
-  service L Lleol | Local
-    stops A B C
-
-  """
 
 fn saved(path: Str) -> List<reading.Element> {
   reading.elements(read_file(path) else panic("{path} wasn't saved"))
@@ -523,7 +454,7 @@ test "every poster is as wide as --width, saved or printed, even if it needs mor
 
 test "a poster with no trains is as wide as --width, and no taller for it" with scenarios {
   with_tool(() => {
-    write_file("railway.txt", meadow)
+    write_file("railway.txt", line(4) + local)
     expect run_command("railway.txt --station D --width 800 --out posters") == CommandResult {}
     drawing = saved("posters/D.svg")
     expect drawing[0].int("width") == 800 and drawing[0].int("height") == 196
@@ -534,7 +465,7 @@ test "a poster with no trains is as wide as --width, and no taller for it" with 
 
 test "--width is a whole number from 400 to 10000, or nothing is written" with scenarios {
   with_tool(() => {
-    write_file("railway.txt", meadow)
+    write_file("railway.txt", line(4) + local)
     for width in [400, 10_000] {
       printed = run_command("railway.txt --station A --width {width}")
       expect printed.exit_code == 0 and reading.elements(printed.stdout)[0].int("width") == width
@@ -589,7 +520,7 @@ const rivermouth_poster = """
 
 test "a poster that's already as wide as --width is the same as without it" with scenarios {
   with_tool(() => {
-    write_file("railway.txt", meadow)
+    write_file("railway.txt", line(4) + local)
     expect run_command("railway.txt --station A {each("--width 502", "")}")
       == CommandResult { stdout: rivermouth_poster }
   })
@@ -613,11 +544,7 @@ test "the stops under a withdrawn service are refused" with scenarios {
 
 test "a service can be withdrawn whole, and other comments don't matter" with scenarios {
   file = """
-    station A Aber | Rivermouth
-    station B Bryn | Hill
-    station C Cwm | Valley
-    track A B C
-    # service X Cyflym | Express
+    {line(3)}# service X Cyflym | Express
     #   stops A C
     service L Trên Lleol | Local
       stops A B
@@ -662,18 +589,6 @@ test "a pasted space after a code leaves the sample's poster as it is" with scen
   })
 }
 
-const express = """
-  station A Aber | Rivermouth
-  station B Bryn | Hill
-  station C Cwm | Valley
-  track A B C
-  service X Cyflym | Express
-    stops A C
-
-  """
-
-const local = "service L Lleol | Local\n  stops A B C\n"
-
 fn colors_from_a(file: Str) -> List<Text> {
   drawing = reading.elements(printed_from(file).stdout)
   reading.lines(drawing, reading.signs(drawing)).map(lane => "{lane.plates[0].code} {lane.color}")
@@ -681,17 +596,15 @@ fn colors_from_a(file: Str) -> List<Text> {
 
 test "the palette passes over the color that the file gives a neighbor" with scenarios {
   with_tool(() => {
-    expect colors_from_a("{express}  color #1668B8\n{local}") == ["X #1668B8", "L #1a8a4a"]
+    expect colors_from_a(line(3) + express + "  color #1668B8\n" + local)
+      == ["X #1668B8", "L #1a8a4a"]
   })
 }
 
 test "the 11th service doesn't get the color of the 1st, if they share a stop" with scenarios {
-  elsewhere = "station D Dôl | Meadow\nstation E Eglwys | Church\ntrack D E\n"
-    + List.filled_by(9, at => "service S{at + 1} Gwennol | Shuttle\n  stops D E\n").join("")
-
-  with_tool(() => {
-    expect colors_from_a(express + elsewhere + local) == ["X #d7263d", "L #1668b8"]
-  })
+  elsewhere = List.filled_by(9, at => "service S{at + 1} Gwennol | Shuttle\n  stops D E\n").join("")
+  file = stations(5) + "track A B C\ntrack D E\n" + express + elsewhere + local
+  with_tool(() => { expect colors_from_a(file) == ["X #d7263d", "L #1668b8"] })
 }
 
 test "an Arabic title ends at the right margin" with scenarios {
@@ -717,8 +630,10 @@ test "an Arabic title ends at the right margin" with scenarios {
 
 test "a code that reads like an earlier one is refused" with scenarios {
   (first, second) = each(("X", "X\u{200b}"), ("\u{e9}", "e\u{301}"))
-  file =
-    express.replace("service X", "service {first}") + local.replace("service L", "service {second}")
+  file = line(3)
+    + express.replace("service X", "service {first}")
+    + local.replace("service L", "service {second}")
+
   with_tool(() => {
     refused = printed_from(file)
     expect refused.exit_code == 1 and refused.stdout == ""
