@@ -1,19 +1,17 @@
 // These tests run the real main on a simulated machine.
-import server/scenarios {
-  CommandResult, main_host, read_file, run_command, start_command, write_file,
-}
+import server/scenarios { CommandResult, read_file, run_command, start_command, write_file }
 import ./command/railways { express, line, local, stations, valleys }
+import ./command/tool { has_folder, poster_of, run_on, saved }
 import ./reading
 
-fn with_tool(scene: fn()) {
-  files = [("line", (line(3) + express).bytes), ("bad", "\ntrack A B".bytes)]
-  scenarios.run(main, autostart: false, files: files, scene)
-}
+fn with_tool(scene: fn()) { scenarios.run(main, autostart: false, scene) }
+
+// No train stops at B.
+const railway = line(3) + express
 
 test "a station's poster is printed" with scenarios {
   with_tool(() => {
-    write_file("line", line(3).replace("Bryn | Hill", "Bryn <1> | Hill & Dale") + express)
-    printed = run_command("line --station a")
+    printed = run_on(railway.replace("Bryn | Hill", "Bryn <1> | Hill & Dale"), "--station a")
     expect printed.exit_code == 0 and printed.stderr == ""
     expect printed.stdout.starts_with("<svg ") and printed.stdout.ends_with("</svg>\n")
     expect printed.stdout.contains("<title>Aber / Rivermouth</title>")
@@ -25,46 +23,45 @@ test "a station's poster is printed" with scenarios {
 
 test "a station where no train stops has a poster that says so" with scenarios {
   with_tool(() => {
-    expect run_command("line -s A").stdout.contains(">Trains from here<")
-    expect run_command("line -s B").stdout.contains(">No trains leave from here<")
+    expect run_on(railway, "-s A").stdout.contains(">Trains from here<")
+    expect run_on(railway, "-s B").stdout.contains(">No trains leave from here<")
   })
 }
 
 test "a file with stations and no services is accepted" with scenarios {
   with_tool(() => {
-    write_file("rail.txt", line(2))
-    expect run_command("rail.txt --out posters") == CommandResult {}
+    expect run_on(line(2), "--out posters") == CommandResult {}
     expect read_file("posters/A.svg") is not none and read_file("posters/B.svg") is not none
   })
 }
 
 test "every station's poster is saved" with scenarios {
   with_tool(() => {
-    expect run_command("line --out new/posters") == CommandResult {}
+    expect run_on(railway, "--out new/posters") == CommandResult {}
     for code in ["A", "B", "C"] {
-      expect read_file("new/posters/{code}.svg") == run_command("line -s {code}").stdout
+      expect read_file("new/posters/{code}.svg") == run_on(railway, "-s {code}").stdout
     }
   })
 }
 
 test "one station's poster is saved alone" with scenarios {
   with_tool(() => {
-    expect run_command("line -s c -o posters") == CommandResult {}
+    expect run_on(railway, "-s c -o posters") == CommandResult {}
     expect read_file("posters/C.svg") is not none and read_file("posters/A.svg") is none
   })
 }
 
 test "old posters are replaced, and other files are left alone" with scenarios {
   with_tool(() => {
-    expect run_command("line -o posters") == CommandResult {}
+    expect run_on(railway, "-o posters") == CommandResult {}
     for code in ["A", "B", "Closed"] { write_file("posters/{code}.svg", "old") }
 
-    expect run_command("line -o posters -s A") == CommandResult {}
-    expect read_file("posters/A.svg") == run_command("line -s A").stdout
+    expect run_on(railway, "-o posters -s A") == CommandResult {}
+    expect read_file("posters/A.svg") == run_on(railway, "-s A").stdout
     expect read_file("posters/B.svg") == "old"
 
-    expect run_command("line -o posters") == CommandResult {}
-    expect read_file("posters/B.svg") == run_command("line -s B").stdout
+    expect run_on(railway, "-o posters") == CommandResult {}
+    expect read_file("posters/B.svg") == run_on(railway, "-s B").stdout
     expect read_file("posters/Closed.svg") == "old"
   })
 }
@@ -81,14 +78,15 @@ test "the network file is never replaced" with scenarios {
 
 test "each kind of failure has its message and exit code" with scenarios {
   with_tool(() => {
-    expect run_command("bad -s A") == CommandResult {
+    expect run_on("\ntrack A B", "-s A") == CommandResult {
       exit_code: 1,
       stderr: "strips: line 2: there's no station A above this line\n",
     }
 
-    expect run_command("line").exit_code == 2
-    expect run_command("line -o bad").exit_code == 3
-    expect run_command("line -s Z")
+    expect run_on(railway, "").exit_code == 2
+    write_file("not-a-folder", "")
+    expect run_on(railway, "-o not-a-folder").exit_code == 3
+    expect run_on(railway, "-s Z")
       == CommandResult { exit_code: 2, stderr: "strips: there's no station Z\n" }
 
     expect run_command("x -s A")
@@ -97,10 +95,10 @@ test "each kind of failure has its message and exit code" with scenarios {
 }
 
 test "a file with no stations is refused" with scenarios {
+  file = "# Exported from the timetable.\n\nphrase title Trenau | Trains\n"
   with_tool(() => {
-    write_file("rail.txt", "# Exported from the timetable.\n\nphrase title Trenau | Trains\n")
     for options in ["--out posters", "--station A"] {
-      expect run_command("rail.txt {options}")
+      expect run_on(file, options)
         == CommandResult { exit_code: 1, stderr: "strips: the network file has no stations\n" }
     }
   })
@@ -119,9 +117,9 @@ table FileLine | text: Str {
 test "a run either saves a poster, or says why not and makes no folder" (kinds: List<FileLine>)
     with scenarios {
   lines = Set.of(kinds).keys()
+  file = lines.map(kind => kind.text).join("\n")
   with_tool(() => {
-    write_file("rail.txt", lines.map(kind => kind.text).join("\n"))
-    ended = run_command("rail.txt --out posters {each("", "--station A")}")
+    ended = run_on(file, "--out posters {each("", "--station A")}")
     if (lines.find(:nonsense) else lines.find(:service)) is some(at) {
       expect ended.exit_code == 1 and ended.stderr.starts_with("strips: line {at + 1}: ")
     } else if lines.has(:station) {
@@ -130,23 +128,22 @@ test "a run either saves a poster, or says why not and makes no folder" (kinds: 
       expect ended.exit_code == 1 and ended.stderr.contains("no stations")
     }
 
-    expect main_host().edit_disk(disk => disk.folders.has("posters")) == (ended.exit_code == 0)
+    expect has_folder("posters") == (ended.exit_code == 0)
   })
 }
 
 test "a reader that goes away ends the tool with 141" with scenarios {
   with_tool(() => {
-    process = start_command("line -s A")
+    write_file("railway.txt", railway)
+    process = start_command("railway.txt -s A")
     process.close_output()
     expect process.wait_for_exit(1m) == 141
   })
 }
 
-// Saves A's poster, and reads down each line: its code, and each station with its dot or its note.
+// Reads down each line of A's poster: its code, and each station with its dot or its note.
 fn lines_from_a(file: Str) -> List<Text> {
-  write_file("rail.txt", file)
-  expect run_command("rail.txt --station A --out posters") == CommandResult {}
-  drawing = reading.elements(read_file("posters/A.svg") else panic("no poster was saved"))
+  drawing = poster_of("A", file)
   expect not drawing.any(element => element.get("class") is "arrow" | "halo")
 
   reading.lines(drawing, reading.signs(drawing)).map(lane => {
@@ -216,20 +213,20 @@ test "a train that turns back has one line, whichever end its stops are listed f
 test "a repeated destination is refused, even without --changes" with scenarios {
   file = line(3) + local + "destinations C B\ndestinations C"
   with_tool(() => {
-    write_file("railway.txt", file)
-    expect run_command("railway.txt --out posters")
+    expect run_on(file, "--out posters")
       == CommandResult { exit_code: 1, stderr: "strips: line 8: C is already a destination\n" }
   })
 }
 
 test "--changes is 1, 2 or 3" with scenarios {
   with_tool(() => {
+    write_file("railway.txt", line(3) + express)
     for count in ["1", "2", "3"] {
-      expect run_command("--changes {count} line -s A").exit_code == 0
+      expect run_command("--changes {count} railway.txt -s A").exit_code == 0
     }
 
     for count in ["0", "4", "-1", "1.5", "two", "99999999999999999999", ""] {
-      refused = run_command("line --station A --changes {count}")
+      refused = run_on(line(3) + express, "--station A --changes {count}")
       expect refused.exit_code == 2 and refused.stdout == "" and refused.stderr.contains("changes")
     }
   })
@@ -250,10 +247,7 @@ fn journey_on(sign: reading.Sign) -> Text {
 }
 
 fn advice_from_a(file: Str, changes: Int) -> Advice {
-  write_file("railway.txt", file)
-  expect run_command("railway.txt --station A --changes {changes} --out posters")
-    == CommandResult {}
-  drawing = reading.elements(read_file("posters/A.svg") else panic("no poster was saved"))
+  drawing = poster_of("A", file, "--changes {changes}")
   signs = reading.signs(drawing)
   halos = drawing.filter(element => element.is_a("halo")).map(halo => halo.bounds())
   Advice {
@@ -308,7 +302,7 @@ test "each change that's allowed adds to the list, and to the strip's notes" wit
     expect advice_from_a(shuttles, 2) == two
     expect advice_from_a(shuttles, 3)
       == Advice { ..two, listed: two.listed + [hafod], key: "X M N P Q R" }
-    expect run_command("railway.txt --station A --changes 4").exit_code == 2
+    expect run_on(shuttles, "--station A --changes 4").exit_code == 2
   })
 }
 
@@ -390,10 +384,6 @@ test "the list has a station that a circle's strip leaves out, but none that tra
   })
 }
 
-fn saved(path: Str) -> List<reading.Element> {
-  reading.elements(read_file(path) else panic("{path} wasn't saved"))
-}
-
 // How many entries are in each of the key's rows.
 fn key_rows(drawing: [reading.Element]) -> List<Int> {
   drawing
@@ -411,15 +401,11 @@ fn list_columns(drawing: [reading.Element]) -> List<Text> {
 
 test "the list and the key take as many columns as fit --width" with scenarios {
   with_tool(() => {
-    write_file("railway.txt", valleys)
-    command = "railway.txt --station MEL --changes 2 --out posters"
-    expect run_command("{command} --width 1200") == CommandResult {}
-    wide = saved("posters/MEL.svg")
+    wide = poster_of("MEL", valleys, "--changes 2 --width 1200")
     expect wide[0].int("width") == 1200 and key_rows(wide) == [4, 2, 3]
     expect list_columns(wide) == ["Whitehaven Quay: 5", "University: 5", "Newmarket: 4"]
 
-    expect run_command("{command} --width 900") == CommandResult {}
-    narrow = saved("posters/MEL.svg")
+    narrow = poster_of("MEL", valleys, "--changes 2 --width 900")
     expect narrow[0].int("width") == 900 and key_rows(narrow) == [3, 3, 3]
     expect list_columns(narrow) == ["Whitehaven Quay: 7", "Red Castle: 7"]
   })
@@ -427,36 +413,32 @@ test "the list and the key take as many columns as fit --width" with scenarios {
 
 test "--width leaves a strip as it was, and gives its key the room" with scenarios {
   with_tool(() => {
-    write_file("railway.txt", valleys)
-    expect run_command("railway.txt --width 1600 --out posters") == CommandResult {}
-    central = saved("posters/CAN.svg")
-    own = reading.elements(run_command("railway.txt --station CAN").stdout)
-    expect reading.strip_in(central) == reading.strip_in(own)
+    expect run_on(valleys, "--width 1600 --out posters") == CommandResult {}
+    central = reading.elements(saved("CAN"))
+    expect reading.strip_in(central) == reading.strip_in(poster_of("CAN", valleys))
     expect key_rows(central) == [6, 3]
   })
 }
 
 test "every poster is as wide as --width, saved or printed, even if it needs more" with scenarios {
-  options = each("", "--changes 2")
   width = each(400, 1200, 1600)
+  options = "--width {width} {each("", "--changes 2")}"
   with_tool(() => {
-    write_file("railway.txt", valleys)
-    command = "railway.txt --width {width} {options}"
-    expect run_command("{command} --out posters") == CommandResult {}
+    expect run_on(valleys, "{options} --out posters") == CommandResult {}
     codes =
       valleys.split('\n').filter_map(row => row.strip_prefix("station ")?.first_items(3).utf8())
     expect codes.size == 21
-    for code in codes { expect saved("posters/{code}.svg")[0].int("width") == width }
+    for code in codes {
+      expect reading.elements(saved(code))[0].int("width") == width
+    }
 
-    expect read_file("posters/PON.svg") == run_command("{command} --station PON").stdout
+    expect saved("PON") == run_on(valleys, "{options} --station PON").stdout
   })
 }
 
 test "a poster with no trains is as wide as --width, and no taller for it" with scenarios {
   with_tool(() => {
-    write_file("railway.txt", line(4) + local)
-    expect run_command("railway.txt --station D --width 800 --out posters") == CommandResult {}
-    drawing = saved("posters/D.svg")
+    drawing = poster_of("D", line(4) + local, "--width 800")
     expect drawing[0].int("width") == 800 and drawing[0].int("height") == 196
     expect reading.words_in(drawing, "title", reading.view(drawing))
       == ["No trains leave from here"]
@@ -465,20 +447,19 @@ test "a poster with no trains is as wide as --width, and no taller for it" with 
 
 test "--width is a whole number from 400 to 10000, or nothing is written" with scenarios {
   with_tool(() => {
-    write_file("railway.txt", line(4) + local)
     for width in [400, 10_000] {
-      printed = run_command("railway.txt --station A --width {width}")
+      printed = run_on(line(4) + local, "--station A --width {width}")
       expect printed.exit_code == 0 and reading.elements(printed.stdout)[0].int("width") == width
     }
 
     for width in ["399", "10001", "0", "-500", "90cm", "500.5", "1e3", "99999999999999999999", ""] {
       for target in ["--out posters", "--station A"] {
-        refused = run_command("railway.txt {target} --width {width}")
+        refused = run_on(line(4) + local, "{target} --width {width}")
         expect refused.exit_code == 2 and refused.stdout == "" and refused.stderr.contains("width")
       }
     }
 
-    expect not main_host().edit_disk(disk => disk.folders.has("posters"))
+    expect not has_folder("posters")
   })
 }
 
@@ -520,22 +501,14 @@ const rivermouth_poster = """
 
 test "a poster that's already as wide as --width is the same as without it" with scenarios {
   with_tool(() => {
-    write_file("railway.txt", line(4) + local)
-    expect run_command("railway.txt --station A {each("--width 502", "")}")
+    expect run_on(line(4) + local, "--station A {each("--width 502", "")}")
       == CommandResult { stdout: rivermouth_poster }
   })
 }
 
-// Prints A's poster.
-fn printed_from(file: [u8], options: Str = "") -> CommandResult {
-  write_file("railway.txt", file)
-  run_command("railway.txt --station A {options}")
-}
-
 test "the stops under a withdrawn service are refused" with scenarios {
   with_tool(() => {
-    write_file("railway.txt", valleys.replace("service P", "#service P"))
-    expect run_command("railway.txt --station MEL") == CommandResult {
+    expect run_on(valleys.replace("service P", "#service P"), "--station MEL") == CommandResult {
       exit_code: 1,
       stderr: "strips: line 56: 'stops' is under the service that's withdrawn on line 55\n",
     }
@@ -557,7 +530,7 @@ test "a service can be withdrawn whole, and other comments don't matter" with sc
     """
 
   with_tool(() => {
-    expect printed_from(file)
+    expect run_on(file, "--station A")
       == CommandResult { stdout: rivermouth_poster.replace("Lleol", "Trên Lleol") }
   })
 }
@@ -577,20 +550,19 @@ test "a pasted space is read as a space, and kept inside a name" with scenarios 
 
   poster = rivermouth_poster.replace("Lleol", "Trên Lleol").replace("Bryn", "Bryn\u{a0}Mawr")
   with_tool(() => {
-    expect printed_from(file) == CommandResult { stdout: poster }
+    expect run_on(file, "--station A") == CommandResult { stdout: poster }
   })
 }
 
 test "a pasted space after a code leaves the sample's poster as it is" with scenarios {
+  pasted = valleys.replace("L Trên", "L{each("\u{a0}", "\u{3000}")}Trên")
   with_tool(() => {
-    write_file("own.txt", valleys)
-    write_file("pasted.txt", valleys.replace("L Trên", "L{each("\u{a0}", "\u{3000}")}Trên"))
-    expect run_command("pasted.txt --station MEL") == run_command("own.txt --station MEL")
+    expect run_on(pasted, "--station MEL") == run_on(valleys, "--station MEL")
   })
 }
 
 fn colors_from_a(file: Str) -> List<Text> {
-  drawing = reading.elements(printed_from(file).stdout)
+  drawing = poster_of("A", file)
   reading.lines(drawing, reading.signs(drawing)).map(lane => "{lane.plates[0].code} {lane.color}")
 }
 
@@ -618,7 +590,7 @@ test "an Arabic title ends at the right margin" with scenarios {
     """
 
   with_tool(() => {
-    drawing = reading.elements(printed_from(file, "--width 1200").stdout)
+    drawing = poster_of("A", file, "--width 1200")
     expect drawing[0].get("viewBox") == "-60 -124 1200 412"
 
     // The page begins at -60, so this is 1152 from its left edge.
@@ -635,7 +607,7 @@ test "a code that reads like an earlier one is refused" with scenarios {
     + local.replace("service L", "service {second}")
 
   with_tool(() => {
-    refused = printed_from(file)
+    refused = run_on(file, "--station A")
     expect refused.exit_code == 1 and refused.stdout == ""
     expect refused.stderr.starts_with("strips: line 7: there's already a service ")
   })
