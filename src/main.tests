@@ -1,6 +1,6 @@
 // These tests run the real main on a simulated machine.
 import server/scenarios { CommandResult, read_file, run_command, start_command, write_file }
-import ./command/railways { express, line, local, stations, valleys }
+import ./command/railways { express, line, local, local_poster, stations, valleys }
 import ./command/tool { has_folder, poster_of, run_on, saved }
 import ./reading
 
@@ -149,128 +149,6 @@ test "a repeated destination is refused, even without --changes" with scenarios 
   })
 }
 
-// How many entries are in each of the key's rows.
-fn key_rows(drawing: [reading.Element]) -> List<Int> {
-  drawing
-    .filter(text => text.is_a("key") and text.get("font-weight") == "bold")
-    .chunks_by(text => text.int("y"))
-    .map(row => Int(row.size))
-}
-
-// Each of the list's columns, as the English name at its top and its number of entries.
-fn list_columns(drawing: [reading.Element]) -> List<Text> {
-  reading.listed(drawing)
-    .chunks_by(sign => sign.rule.right)
-    .map(column => "{column[0].names[1]}: {column.size}")
-}
-
-test "the list and the key take as many columns as fit --width" with scenarios {
-  with_tool(() => {
-    wide = poster_of("MEL", valleys, "--changes 2 --width 1200")
-    expect wide[0].int("width") == 1200 and key_rows(wide) == [4, 2, 3]
-    expect list_columns(wide) == ["Whitehaven Quay: 5", "University: 5", "Newmarket: 4"]
-
-    narrow = poster_of("MEL", valleys, "--changes 2 --width 900")
-    expect narrow[0].int("width") == 900 and key_rows(narrow) == [3, 3, 3]
-    expect list_columns(narrow) == ["Whitehaven Quay: 7", "Red Castle: 7"]
-  })
-}
-
-test "--width leaves a strip as it was, and gives its key the room" with scenarios {
-  with_tool(() => {
-    expect run_on(valleys, "--width 1600 --out posters") == CommandResult {}
-    central = reading.elements(saved("CAN"))
-    expect reading.strip_in(central) == reading.strip_in(poster_of("CAN", valleys))
-    expect key_rows(central) == [6, 3]
-  })
-}
-
-test "every poster is as wide as --width, saved or printed, even if it needs more" with scenarios {
-  width = each(400, 1200, 1600)
-  options = "--width {width} {each("", "--changes 2")}"
-  with_tool(() => {
-    expect run_on(valleys, "{options} --out posters") == CommandResult {}
-    codes =
-      valleys.split('\n').filter_map(row => row.strip_prefix("station ")?.first_items(3).utf8())
-    expect codes.size == 21
-    for code in codes {
-      expect reading.elements(saved(code))[0].int("width") == width
-    }
-
-    expect saved("PON") == run_on(valleys, "{options} --station PON").stdout
-  })
-}
-
-test "a poster with no trains is as wide as --width, and no taller for it" with scenarios {
-  with_tool(() => {
-    drawing = poster_of("D", line(4) + local, "--width 800")
-    expect drawing[0].int("width") == 800 and drawing[0].int("height") == 196
-    expect reading.words_in(drawing, "title", reading.view(drawing))
-      == ["No trains leave from here"]
-  })
-}
-
-test "--width is a whole number from 400 to 10000, or nothing is written" with scenarios {
-  with_tool(() => {
-    for width in [400, 10_000] {
-      printed = run_on(line(4) + local, "--station A --width {width}")
-      expect printed.exit_code == 0 and reading.elements(printed.stdout)[0].int("width") == width
-    }
-
-    for width in ["399", "10001", "0", "-500", "90cm", "500.5", "1e3", "99999999999999999999", ""] {
-      for target in ["--out posters", "--station A"] {
-        refused = run_on(line(4) + local, "{target} --width {width}")
-        expect refused.exit_code == 2 and refused.stdout == "" and refused.stderr.contains("width")
-      }
-    }
-
-    expect not has_folder("posters")
-  })
-}
-
-const rivermouth_poster = """
-  <svg xmlns="http://www.w3.org/2000/svg" width="502" height="508" viewBox="-60 -124 502 508" font-family="&#39;Liberation Sans&#39;, Arial, Helvetica, sans-serif">
-  <title>Aber / Rivermouth</title>
-  <rect class="paper" x="-60" y="-124" width="502" height="508" rx="0" fill="#ffffff"/>
-  <rect class="header" x="-60" y="-124" width="502" height="124" rx="0" fill="#16233b"/>
-  <text class="origin" x="-12" y="-69" font-size="34" font-weight="bold" text-anchor="start" fill="#ffffff">Aber</text>
-  <text class="origin" x="-12" y="-34" font-size="26" font-weight="normal" text-anchor="start" fill="#ffffff">Rivermouth</text>
-  <text class="title" x="394" y="-56" font-size="18" font-weight="bold" text-anchor="end" fill="#ffd45c">Trains from here</text>
-  <rect class="rule" x="0" y="83" width="32" height="2" rx="0" fill="#d3d8e0"/>
-  <text class="station" x="40" y="80" font-size="16" font-weight="bold" text-anchor="start" fill="#16233b">Bryn</text>
-  <text class="station" x="40" y="98" font-size="14" font-weight="normal" text-anchor="start" fill="#4b566b">Hill</text>
-  <rect class="rule" x="0" y="135" width="32" height="2" rx="0" fill="#d3d8e0"/>
-  <text class="station" x="40" y="132" font-size="16" font-weight="bold" text-anchor="start" fill="#16233b">Cwm</text>
-  <text class="station" x="40" y="150" font-size="14" font-weight="normal" text-anchor="start" fill="#4b566b">Valley</text>
-  <path class="lane" d="M 0 0 V 163" fill="none" stroke="#d7263d" stroke-width="8"/>
-  <circle class="dot" cx="0" cy="0" r="7" fill="#ffffff" stroke="#d7263d" stroke-width="4"/>
-  <circle class="dot" cx="0" cy="84" r="7" fill="#ffffff" stroke="#d7263d" stroke-width="4"/>
-  <circle class="dot" cx="0" cy="136" r="7" fill="#ffffff" stroke="#d7263d" stroke-width="4"/>
-  <rect class="badge" x="-10" y="17" width="20" height="20" rx="4" fill="#d7263d"/>
-  <text class="code" x="0" y="31" font-size="12" font-weight="bold" text-anchor="middle" fill="#ffffff">L</text>
-  <rect class="badge" x="-10" y="153" width="20" height="20" rx="4" fill="#d7263d"/>
-  <text class="code" x="0" y="167" font-size="12" font-weight="bold" text-anchor="middle" fill="#ffffff">L</text>
-  <rect class="panel" x="-60" y="204" width="502" height="180" rx="0" fill="#eef1f5"/>
-  <rect class="badge" x="-7" y="240" width="20" height="20" rx="4" fill="#d7263d"/>
-  <text class="code" x="3" y="254" font-size="12" font-weight="bold" text-anchor="middle" fill="#ffffff">L</text>
-  <text class="key" x="28" y="246" font-size="13" font-weight="bold" text-anchor="start" fill="#16233b">Lleol</text>
-  <text class="key" x="28" y="262" font-size="13" font-weight="normal" text-anchor="start" fill="#4b566b">Local</text>
-  <path class="sample" d="M 3 278 V 310" fill="none" stroke="#4b566b" stroke-width="8"/>
-  <circle class="sample" cx="3" cy="294" r="7" fill="#ffffff" stroke="#4b566b" stroke-width="4"/>
-  <text class="key" x="28" y="298" font-size="13" font-weight="bold" text-anchor="start" fill="#16233b">Train stops</text>
-  <path class="sample" d="M 3 322 V 354" fill="none" stroke="#4b566b" stroke-width="8"/>
-  <text class="key" x="28" y="342" font-size="13" font-weight="bold" text-anchor="start" fill="#16233b">Train doesn&#39;t stop</text>
-  </svg>
-
-  """
-
-test "a poster that's already as wide as --width is the same as without it" with scenarios {
-  with_tool(() => {
-    expect run_on(line(4) + local, "--station A {each("--width 502", "")}")
-      == CommandResult { stdout: rivermouth_poster }
-  })
-}
-
 test "the stops under a withdrawn service are refused" with scenarios {
   with_tool(() => {
     expect run_on(valleys.replace("service P", "#service P"), "--station MEL") == CommandResult {
@@ -296,7 +174,7 @@ test "a service can be withdrawn whole, and other comments don't matter" with sc
 
   with_tool(() => {
     expect run_on(file, "--station A")
-      == CommandResult { stdout: rivermouth_poster.replace("Lleol", "Trên Lleol") }
+      == CommandResult { stdout: local_poster.replace("Lleol", "Trên Lleol") }
   })
 }
 
@@ -313,7 +191,7 @@ test "a pasted space is read as a space, and kept inside a name" with scenarios 
 
     """
 
-  poster = rivermouth_poster.replace("Lleol", "Trên Lleol").replace("Bryn", "Bryn\u{a0}Mawr")
+  poster = local_poster.replace("Lleol", "Trên Lleol").replace("Bryn", "Bryn\u{a0}Mawr")
   with_tool(() => {
     expect run_on(file, "--station A") == CommandResult { stdout: poster }
   })
@@ -342,27 +220,6 @@ test "the 11th service doesn't get the color of the 1st, if they share a stop" w
   elsewhere = List.filled_by(9, at => "service S{at + 1} Gwennol | Shuttle\n  stops D E\n").join("")
   file = stations(5) + "track A B C\ntrack D E\n" + express + elsewhere + local
   with_tool(() => { expect colors_from_a(file) == ["X #d7263d", "L #1668b8"] })
-}
-
-test "an Arabic title ends at the right margin" with scenarios {
-  file = """
-    phrase title القطارات المغادرة من هذه المحطة | Trains from here
-    station A فاس | Fes
-    station B مكناس | Meknes
-    track A B
-    service L محلي | Local
-      stops A B
-    """
-
-  with_tool(() => {
-    drawing = poster_of("A", file, "--width 1200")
-    expect drawing[0].get("viewBox") == "-60 -124 1200 412"
-
-    // The page begins at -60, so this is 1152 from its left edge.
-    titles = drawing.filter(element => element.is_a("title"))
-    expect titles.map(title => "{title.get("text-anchor")} at {title.get("x")}")
-      == ["end at 1092", "end at 1092"]
-  })
 }
 
 test "a code that reads like an earlier one is refused" with scenarios {

@@ -26,3 +26,6 @@ pub const local = "service L Lleol | Local\n  stops A B C\n"
 
 // The sample that README.md uses.
 pub const valleys: [u8] = embed "../../examples/valleys.txt"
+
+// A's poster, where `local` is the only service.
+pub const local_poster: Str = embed "expected/local.svg"
