@@ -1,10 +1,46 @@
-// Reads the services' colors from the posters of railways that have more services than colors.
+// Reads the services' colors from their posters: first in a few examples, and then on generated
+// railways that have more services than colors.
 import random
+import server/scenarios
+import ./command/railways { express, line, local, stations }
+import ./command/tool
+import ./main { with_tool }
 import ./network { StationId }
 import ./poster
 import ./reading
 import ./runs { all_runs }
 import ./samples
+
+test "the palette has ten colors, and repeats once they're all at a stop" {
+  services = List.filled_by(12, at => "service S{at} a | b; stops A B").join("; ")
+  drawing = reading.elements(samples.poster_of("A", "track A B; {services}"))
+  colors = reading.lines(drawing, reading.signs(drawing)).map(lane => lane.color)
+  expect Set.of(colors[..10]).size == 10 and colors[10..] == colors[..2]
+}
+
+test "a station that a service only runs through isn't one of its stops" {
+  lines = "service X a | b; stops A (B) C; color #1668b8; service L a | b; stops B D"
+  expect samples.railway("track A B C D; {lines}").services[1].color == "#1668b8"
+}
+
+// The code and the color of each line on A's poster.
+fn colors_from_a(file: Str) -> List<Text> {
+  drawing = tool.poster_of("A", file)
+  reading.lines(drawing, reading.signs(drawing)).map(lane => "{lane.plates[0].code} {lane.color}")
+}
+
+test "the palette passes over the color that the file gives a neighbor" with scenarios {
+  with_tool(() => {
+    expect colors_from_a(line(3) + express + "  color #1668B8\n" + local)
+      == ["X #1668B8", "L #1a8a4a"]
+  })
+}
+
+test "the 11th service doesn't get the color of the 1st, if they share a stop" with scenarios {
+  elsewhere = List.filled_by(9, at => "service S{at + 1} Gwennol | Shuttle\n  stops D E\n").join("")
+  file = stations(5) + "track A B C\ntrack D E\n" + express + elsewhere + local
+  with_tool(() => { expect colors_from_a(file) == ["X #d7263d", "L #1668b8"] })
+}
 
 const ten_colors: List<Text> = [
   "#d7263d", "#1668b8", "#1a8a4a", "#ee8a00", "#7b3fa0",
@@ -74,11 +110,6 @@ test "each service has the color that the rule gives it, on every poster" (seed:
   set_time_limit(120s)
   trains = random_trains(seed)
   expect printed_colors(trains) == expected_colors(trains)
-}
-
-test "a station that a service only runs through isn't one of its stops" {
-  lines = "service X a | b; stops A (B) C; color #1668b8; service L a | b; stops B D"
-  expect samples.railway("track A B C D; {lines}").services[1].color == "#1668b8"
 }
 
 test "two services at a stop look alike only by the file's choice, or for want of colors" (

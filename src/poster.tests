@@ -2,12 +2,7 @@ import ./model { Call, Chosen, Leg, Plan, Plans, Wording }
 import ./network_file
 import ./reading { Bounds, Element, Plate, Sign, Symbol }
 import ./runs { all_runs }
-import ./samples
-
-fn poster_of(origin: Str, lines: Str, changes: MaxChanges? = none, width: Width? = none) -> Text {
-  railway = samples.railway(lines)
-  draw(railway, all_runs(railway), samples.station(origin), changes, width)
-}
+import ./samples { poster_of }
 
 test "the key names the services that leave or are changed to, once each, and no others" {
   lines = """
@@ -25,13 +20,6 @@ test "the key names the services that leave or are changed to, once each, and no
   expect not poster.contains("Shuttle")
   expect not poster_of("E", lines).contains("Change here")
   expect not poster_of("H", lines).contains("Train stops")
-}
-
-test "the palette has ten colors, and repeats once they're all at a stop" {
-  services = List.filled_by(12, at => "service S{at} a | b; stops A B").join("; ")
-  drawing = reading.elements(poster_of("A", "track A B; {services}"))
-  colors = reading.lines(drawing, reading.signs(drawing)).map(line => line.color)
-  expect Set.of(colors[..10]).size == 10 and colors[10..] == colors[..2]
 }
 
 test "each name in the file's title keeps its own direction" {

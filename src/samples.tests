@@ -1,6 +1,9 @@
 // Small railways for the tests, whose stations are the letters A to H.
+import ./changes { MaxChanges }
 import ./network { Network, StationId, Visit }
 import ./network_file
+import ./poster { Width }
+import ./runs { all_runs }
 
 pub const letters = "ABCDEFGH"
 
@@ -25,4 +28,14 @@ pub fn spell(visits: [Visit]) -> Text {
   visits
     .map(visit => if visit.is_stop { code(visit.station) } else { "({code(visit.station)})" })
     .join(" ")
+}
+
+pub fn poster_of(
+  origin: Str,
+  lines: Str,
+  changes: MaxChanges? = none,
+  width: Width? = none,
+) -> Text {
+  sample = railway(lines)
+  poster.draw(sample, all_runs(sample), station(origin), changes, width)
 }
