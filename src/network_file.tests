@@ -1,4 +1,5 @@
 import random
+import ./samples
 
 const stations = """
   station A Un | One
@@ -9,15 +10,7 @@ const stations = """
   """
 
 // Returns the route of the first service, as a file would list it in full.
-fn route_of(lines: Str) -> Text {
-  railway = parse(stations + lines)
-  railway.services[0].route
-    .map(visit => {
-      code = railway.stations[visit.station].code
-      if visit.is_stop { "{code}" } else { "({code})" }
-    })
-    .join(" ")
-}
+fn route_of(lines: Str) -> Text { samples.spell(parse(stations + lines).services[0].route) }
 
 fn refusal(lines: Str) -> Text {
   _ = parse(stations + lines) catch e { return "{e.line_number}: {e.message}" }

@@ -3,7 +3,7 @@
 import random
 import server/scenarios
 import ./command/railways { express, line, local, stations }
-import ./command/tool
+import ./command/tool { drawing_of }
 import ./main { with_tool }
 import ./network { StationId }
 import ./poster
@@ -25,7 +25,7 @@ test "a station that a service only runs through isn't one of its stops" {
 
 // The code and the color of each line on A's poster.
 fn colors_from_a(file: Str) -> List<Text> {
-  drawing = tool.poster_of("A", file)
+  drawing = drawing_of("A", file)
   reading.lines(drawing, reading.signs(drawing)).map(lane => "{lane.plates[0].code} {lane.color}")
 }
 

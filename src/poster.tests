@@ -52,9 +52,7 @@ const feeder = """
   """
 
 fn column_sizes(poster: Str) -> List<Int> {
-  reading.listed(reading.elements(poster))
-    .chunks_by(sign => sign.rule.right)
-    .map(column => Int(column.size))
+  reading.list_columns(reading.elements(poster)).map(column => Int(column.size))
 }
 
 fn width_of(poster: Str) -> Int { reading.elements(poster)[0].int("width") }
@@ -210,7 +208,7 @@ fn check_list(wording: Wording, drawing: [Element], listed: [Sign]) {
   expect texts.all(text => Bounds { ..divider, bottom: panel.top }.holds(text.bounds()))
   expect texts.sorted_by(text => text.int("y"))[..heading.size].all(text => text.is_a("heading"))
 
-  columns = listed.chunks_by(sign => sign.rule.right).map(column => column.size)
+  columns = reading.list_columns(drawing).map(column => column.size)
   expect columns.reversed().is_sorted() and columns[0] <= columns[columns.size - 1] + 1
 
   lefts = listed.map(sign => sign.rule.right + 8)

@@ -166,6 +166,11 @@ pub fn listed(drawing: [Element]) -> List<Sign> {
   })
 }
 
+// The same entries, a column at a time.
+pub fn list_columns(drawing: [Element]) -> List<List<Sign>> {
+  listed(drawing).chunks_by(sign => sign.rule.right).map(column => copy column)
+}
+
 fn sign_at(drawing: [Element], rule: Bounds) -> Sign {
   names = texts_in(drawing, "station", around(rule.right, rule.top, rule.right, rule.top, 20))
   area = note_area(drawing, rule)

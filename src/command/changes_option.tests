@@ -3,7 +3,7 @@ import server/scenarios { run_command, write_file }
 import ../main { with_tool }
 import ../reading
 import ./railways { express, line, stations }
-import ./tool { poster_of, run_on }
+import ./tool { drawing_of, run_on }
 
 test "--changes is 1, 2 or 3" with scenarios {
   with_tool(() => {
@@ -34,7 +34,7 @@ fn journey_on(sign: reading.Sign) -> Text {
 }
 
 fn advice_from_a(file: Str, changes: Int) -> Advice {
-  drawing = poster_of("A", file, "--changes {changes}")
+  drawing = drawing_of("A", file, "--changes {changes}")
   signs = reading.signs(drawing)
   halos = drawing.filter(element => element.is_a("halo")).map(halo => halo.bounds())
   Advice {

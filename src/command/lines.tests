@@ -3,11 +3,11 @@ import server/scenarios
 import ../main { with_tool }
 import ../reading
 import ./railways { line, stations }
-import ./tool { poster_of }
+import ./tool { drawing_of }
 
 // Reads down each line of A's poster: its code, and each station with its dot or its note.
 fn lines_from_a(file: Str) -> List<Text> {
-  drawing = poster_of("A", file)
+  drawing = drawing_of("A", file)
   expect not drawing.any(element => element.get("class") is "arrow" | "halo")
 
   reading.lines(drawing, reading.signs(drawing)).map(lane => {

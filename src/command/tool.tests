@@ -8,7 +8,7 @@ pub fn run_on(file: [u8], options: Str) -> CommandResult {
 }
 
 // A station's poster, which has to be the same whether it's printed or saved.
-pub fn poster_of(code: Str, file: [u8], options: Str = "") -> List<Element> {
+pub fn drawing_of(code: Str, file: [u8], options: Str = "") -> List<Element> {
   printed = run_on(file, "--station {code} {options}")
   expect run_on(file, "--station {code} {options} --out posters") == CommandResult {}
   expect printed == CommandResult { stdout: saved(code) }

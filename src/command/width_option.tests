@@ -3,7 +3,7 @@ import server/scenarios { CommandResult }
 import ../main { with_tool }
 import ../reading
 import ./railways { line, local, local_poster, valleys }
-import ./tool { has_folder, poster_of, run_on, saved }
+import ./tool { has_folder, drawing_of, run_on, saved }
 
 // How many entries are in each of the key's rows.
 fn key_rows(drawing: [reading.Element]) -> List<Int> {
@@ -14,21 +14,19 @@ fn key_rows(drawing: [reading.Element]) -> List<Int> {
 }
 
 // Each of the list's columns, as the English name at its top and its number of entries.
-fn list_columns(drawing: [reading.Element]) -> List<Text> {
-  reading.listed(drawing)
-    .chunks_by(sign => sign.rule.right)
-    .map(column => "{column[0].names[1]}: {column.size}")
+fn column_tops(drawing: [reading.Element]) -> List<Text> {
+  reading.list_columns(drawing).map(column => "{column[0].names[1]}: {column.size}")
 }
 
 test "the list and the key take as many columns as fit --width" with scenarios {
   with_tool(() => {
-    wide = poster_of("MEL", valleys, "--changes 2 --width 1200")
+    wide = drawing_of("MEL", valleys, "--changes 2 --width 1200")
     expect wide[0].int("width") == 1200 and key_rows(wide) == [4, 2, 3]
-    expect list_columns(wide) == ["Whitehaven Quay: 5", "University: 5", "Newmarket: 4"]
+    expect column_tops(wide) == ["Whitehaven Quay: 5", "University: 5", "Newmarket: 4"]
 
-    narrow = poster_of("MEL", valleys, "--changes 2 --width 900")
+    narrow = drawing_of("MEL", valleys, "--changes 2 --width 900")
     expect narrow[0].int("width") == 900 and key_rows(narrow) == [3, 3, 3]
-    expect list_columns(narrow) == ["Whitehaven Quay: 7", "Red Castle: 7"]
+    expect column_tops(narrow) == ["Whitehaven Quay: 7", "Red Castle: 7"]
   })
 }
 
@@ -36,7 +34,7 @@ test "--width leaves a strip as it was, and gives its key the room" with scenari
   with_tool(() => {
     expect run_on(valleys, "--width 1600 --out posters") == CommandResult {}
     central = reading.elements(saved("CAN"))
-    expect reading.strip_in(central) == reading.strip_in(poster_of("CAN", valleys))
+    expect reading.strip_in(central) == reading.strip_in(drawing_of("CAN", valleys))
     expect key_rows(central) == [6, 3]
   })
 }
@@ -59,7 +57,7 @@ test "every poster is as wide as --width, saved or printed, even if it needs mor
 
 test "a poster with no trains is as wide as --width, and no taller for it" with scenarios {
   with_tool(() => {
-    drawing = poster_of("D", line(4) + local, "--width 800")
+    drawing = drawing_of("D", line(4) + local, "--width 800")
     expect drawing[0].int("width") == 800 and drawing[0].int("height") == 196
     expect reading.words_in(drawing, "title", reading.view(drawing))
       == ["No trains leave from here"]
@@ -102,7 +100,7 @@ test "an Arabic title ends at the right margin" with scenarios {
     """
 
   with_tool(() => {
-    drawing = poster_of("A", file, "--width 1200")
+    drawing = drawing_of("A", file, "--width 1200")
     expect drawing[0].get("viewBox") == "-60 -124 1200 412"
 
     // The page begins at -60, so this is 1152 from its left edge.
