@@ -2,7 +2,7 @@
 // command/, and those of its colors are in palette.tests.
 import server/scenarios { CommandResult, read_file, run_command, start_command, write_file }
 import ./command/railways { express, line, local }
-import ./command/tool { run_on }
+import ./command/tool { has_folder, run_on }
 
 // Runs a scene on a simulated machine that has the real main.
 pub fn with_tool(scene: fn()) { scenarios.run(main, autostart: false, scene) }
@@ -63,10 +63,11 @@ test "old posters are replaced, and other files are left alone" with scenarios {
 test "the network file is never replaced" with scenarios {
   with_tool(() => {
     write_file("B.svg", line(3) + local)
-    expect run_command("B.svg -o .")
+    expect run_command("B.svg {each("-o", "--out")} .")
       == CommandResult { exit_code: 2, stderr: "strips: B.svg would replace the network file\n" }
 
-    expect read_file("B.svg") == line(3) + local and read_file("A.svg") is none
+    expect read_file("B.svg") == line(3) + local
+    expect read_file("A.svg") is none and read_file("C.svg") is none
   })
 }
 
@@ -80,11 +81,18 @@ test "each kind of failure has its message and exit code" with scenarios {
     expect run_on(railway, "").exit_code == 2
     write_file("not-a-folder", "")
     expect run_on(railway, "-o not-a-folder").exit_code == 3
-    expect run_on(railway, "-s Z")
-      == CommandResult { exit_code: 2, stderr: "strips: there's no station Z\n" }
-
     expect run_command("x -s A")
       == CommandResult { exit_code: 2, stderr: "strips: \"x\": no such file or folder\n" }
+  })
+}
+
+test "a station that isn't in the file is refused, and nothing is saved" with scenarios {
+  options = each("-s Z", "--station Z", "--station Z --out posters")
+  with_tool(() => {
+    expect run_on(line(3) + each(express, local), options)
+      == CommandResult { exit_code: 2, stderr: "strips: there's no station Z\n" }
+
+    expect not has_folder("posters")
   })
 }
 

@@ -1,5 +1,5 @@
 // What `--changes` accepts, and the journeys and the list that it adds to a poster.
-import server/scenarios { run_command, write_file }
+import server/scenarios { CommandResult, run_command, write_file }
 import ../main { with_tool }
 import ../reading
 import ./railways { express, line, stations }
@@ -168,5 +168,23 @@ test "the list has a station that a circle's strip leaves out, but none that tra
   with_tool(() => {
     expect advice_from_a(stations(5) + services, 3)
       == Advice { listed: ["Dôl [O S] Change at Cwm/Valley"], highlighted: ["Cwm"], key: "O S" }
+  })
+}
+
+const two_changes_poster: Str = embed "expected/two_changes.svg"
+
+test "a list with a journey of two changes is drawn to the byte" with scenarios {
+  services = """
+    service K Un | One
+      stops A B
+    service L Dau | Two
+      stops B C
+    service M Tri | Three
+      stops C D
+    """
+
+  with_tool(() => {
+    expect run_on(line(4) + services, "--station A --changes 2")
+      == CommandResult { stdout: two_changes_poster }
   })
 }

@@ -2,7 +2,7 @@
 // are in network_file.tests.
 import server/scenarios { CommandResult, read_file }
 import ../main { with_tool }
-import ./railways { express, line, local, local_poster, valleys }
+import ./railways { express, line, local, local_poster, stations, valleys }
 import ./tool { has_folder, run_on }
 
 test "a file with stations and no services is accepted" with scenarios {
@@ -47,6 +47,16 @@ test "a run either saves a poster, or says why not and makes no folder" (kinds: 
     }
 
     expect has_folder("posters") == (ended.exit_code == 0)
+  })
+}
+
+test "a service that could go either way round is refused" with scenarios {
+  with_tool(() => {
+    expect run_on(stations(4) + "track A B C D A\n" + express, "--station A") == CommandResult {
+      exit_code: 1,
+      stderr: "strips: line 6: service X has several ways from A to C: "
+        + "list a station that it passes, as (CODE)\n",
+    }
   })
 }
 
@@ -110,6 +120,13 @@ test "a pasted space after a code leaves the sample's poster as it is" with scen
   pasted = valleys.replace("L Trên", "L{each("\u{a0}", "\u{3000}")}Trên")
   with_tool(() => {
     expect run_on(pasted, "--station MEL") == run_on(valleys, "--station MEL")
+  })
+}
+
+test "a line separator after a name is trimmed" with scenarios {
+  file = line(3).replace("Bryn", "Bryn\u{2028}") + local
+  with_tool(() => {
+    expect run_on(file, "--station A") == CommandResult { stdout: local_poster }
   })
 }
 

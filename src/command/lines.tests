@@ -1,9 +1,9 @@
 // A poster's lines, and the notes that point to a direct train.
-import server/scenarios
+import server/scenarios { CommandResult }
 import ../main { with_tool }
 import ../reading
 import ./railways { line, stations }
-import ./tool { drawing_of }
+import ./tool { drawing_of, run_on }
 
 // Reads down each line of A's poster: its code, and each station with its dot or its note.
 fn lines_from_a(file: Str) -> List<Text> {
@@ -72,5 +72,40 @@ test "a train that turns back has one line, whichever end its stops are listed f
     for stops in ["B A B C D", "D C B A B"] {
       expect lines_from_a("{file}stops {stops}\n") == ["T: Bryn •, Cwm •, Dôl •"]
     }
+  })
+}
+
+const branch_poster: Str = embed "expected/branch.svg"
+
+test "a poster with a branch and a change is drawn to the byte" with scenarios {
+  file = """
+    {stations(5)}track A B C D
+    track B E
+    service X Cyflym | Express
+      stops A B D
+    service R Cangen | Branch
+      stops A E
+    service L Lleol | Local
+      stops B C D
+    """
+
+  with_tool(() => {
+    expect run_on(file, "--station A") == CommandResult { stdout: branch_poster }
+  })
+}
+
+const circle_poster: Str = embed "expected/circle.svg"
+
+test "a circle hangs from the header in both directions, with an edge if it's pale" with scenarios {
+  file = """
+    {stations(4)}track A B C D A
+    service O Cylch | Circle
+      color #ffd400
+      stops A B C D A
+      circular
+    """
+
+  with_tool(() => {
+    expect run_on(file, "-s b") == CommandResult { stdout: circle_poster }
   })
 }

@@ -89,6 +89,15 @@ test "a poster that's already as wide as --width is the same as without it" with
   })
 }
 
+test "a poster that's scaled down differs only in its size, whose height is rounded up"
+    with scenarios {
+  scaled =
+    local_poster.replace(`width="502" height="508" viewBox`, `width="400" height="405" viewBox`)
+  with_tool(() => {
+    expect run_on(line(3) + local, "--station A --width 400") == CommandResult { stdout: scaled }
+  })
+}
+
 test "an Arabic title ends at the right margin" with scenarios {
   file = """
     phrase title القطارات المغادرة من هذه المحطة | Trains from here
