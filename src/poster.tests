@@ -1,3 +1,4 @@
+import ./legibility
 import ./model { Call, Chosen, Leg, Plan, Plans, Wording }
 import ./network_file
 import ./reading { Bounds, Element, Plate, Sign, Symbol }
@@ -26,21 +27,6 @@ test "each name in the file's title keeps its own direction" {
   railway = network_file.parse("station A חיפה | 2 Haifa")
   expect draw(railway, all_runs(railway), StationId(0))
     .contains("<title>\u{2068}חיפה\u{2069} / 2 Haifa</title>")
-}
-
-test "a code can be read on bright green" {
-  poster = poster_of("A", "track A B; service X a | b; stops A B; color #00ff00")
-  codes = reading.elements(poster).filter(element => element.is_a("code"))
-  expect codes.size == 3
-  for code in codes { expect reading.contrast(code.get("fill"), "#00ff00") >= 3.0 }
-}
-
-test "a white line can be seen on the white paper" {
-  drawing = reading.elements(poster_of("A", "track A B; service X a | b; stops A B; color #ffffff"))
-  lane = drawing.first_where(element => element.is_a("lane")) else panic("there's no lane")
-  expect drawing.any(path => {
-    path.get("d") == lane.get("d") and reading.contrast(path.get("stroke"), "#ffffff") >= 2.0
-  })
 }
 
 // A shuttle from A to B, where there's a train for C to H.
@@ -263,73 +249,6 @@ fn check_key(plans: [Plan], wording: Wording, drawing: [Element], signs: [Sign])
   expect drawing.count(element => element.is_a("key")) == expected.sum(entry => entry.1.size)
 }
 
-fn check_nothing_is_covered(drawing: [Element]) {
-  page = reading.area_of(drawing, "paper")
-  expect reading.view(drawing) == page
-
-  lanes = drawing.filter(element => element.is_a("lane"))
-  texts = drawing
-    .filter(element => element.get("text-anchor") is "start" | "end")
-    .map(text => text.bounds())
-
-  symbols = drawing.filter(element => element.get("class") is "dot" | "badge" | "halo" | "rule")
-  shapes =
-    symbols.map(symbol => symbol.bounds()) + lanes.flat_map(lane => lane.pieces(is_squared: false))
-
-  expect (texts + shapes).all(bounds => page.holds(bounds))
-  for at, text in texts {
-    expect not texts[..at].any(other => other.touches(text))
-    expect not shapes.any(shape => shape.touches(text))
-  }
-
-  badges = symbols.filter(symbol => symbol.is_a("badge")).map(badge => badge.bounds())
-  for at, badge in badges { expect not badges[..at].any(other => other.touches(badge)) }
-
-  squared = lanes.map(lane => lane.pieces(is_squared: true))
-  for at, lane in squared {
-    expect not squared[..at].any(other => other.any(a => lane.any(b => a.touches(b))))
-  }
-}
-
-// An SVG is painted in order, so what's in the right place could still be hidden.
-fn check_all_is_visible(drawing: [Element]) {
-  paints = drawing.map(element => element.paint())
-  for at, element in drawing {
-    is_text = element.get("font-size") != ""
-    is_dot = element.get("r") != ""
-    if not is_text and not is_dot { continue }
-
-    bounds = element.bounds()
-    expect not paints[at + 1..].any(paint => paint.any(piece => piece.touches(bounds)))
-    if is_text {
-      ground = paints[..at].find_last_where(paint => paint.any(piece => piece.touches(bounds)))
-        else panic("{element.words()} is off the paper")
-
-      expect drawing[ground].bounds().holds(bounds)
-      expect reading.contrast(element.get("fill"), drawing[ground].get("fill")) >= 3.0
-    }
-  }
-}
-
-// A line, a dot or a badge stands out from the paper by its own color, or by a rim all around it.
-fn check_shapes_stand_out(drawing: [Element]) {
-  paper = drawing.first_where(element => element.is_a("paper")) else panic("there's no paper")
-  stands_out = drawing.map(element => {
-    not element.paint().is_empty() and reading.contrast(element.color(), paper.get("fill")) >= 2.0
-  })
-
-  for at, shape in drawing {
-    if shape.get("class") is not "lane" | "dot" | "badge" or stands_out[at] { continue }
-    for piece in shape.paint() {
-      rim = piece.grown(1)
-      ground = drawing[..at].find_last_where(under => under.paint().any(paint => paint.holds(rim)))
-        else panic("{shape.source} is off the paper")
-
-      expect stands_out[ground]
-    }
-  }
-}
-
 fn check_header(plans: [Plan], wording: Wording, origin: Int, drawing: [Element]) {
   header = reading.area_of(drawing, "header")
   expect reading.words_in(drawing, "origin", header)
@@ -420,9 +339,7 @@ fn check_every_poster(
     check_list(wording, drawing, listed)
     check_halos(wording, drawing, signs + listed)
     check_key(plans, wording, drawing, signs + listed)
-    check_nothing_is_covered(drawing)
-    check_all_is_visible(drawing)
-    check_shapes_stand_out(drawing)
+    legibility.check(drawing)
   }
 }
 
@@ -479,29 +396,4 @@ test "and one with a list, at widths that are too narrow for some and too wide f
     plans = model.short_plans(u64(seed))
     check_every_poster(plans, model.wording_of(seed * 13), 3 - seed % 3, width: 400 + seed * 53)
   }
-}
-
-// This poster has the color on a line that turns, on a highlighted dot, in a note and in the key.
-fn check_color(red: u8, green: u8, blue: u8) {
-  color = "color #{red.hex(2)}{green.hex(2)}{blue.hex(2)}"
-  lines = """
-    track A B C D; track C E
-    service X a | b; stops A C D; {color}
-    service Y a | b; stops A E; {color}
-    service L a | b; stops B C; {color}
-    """
-
-  drawing = reading.elements(poster_of("A", lines))
-  check_nothing_is_covered(drawing)
-  check_all_is_visible(drawing)
-  check_shapes_stand_out(drawing)
-}
-
-test "a poster can be read whatever color its services have" (red: u8, green: u8, blue: u8) {
-  check_color(red, green, blue)
-}
-
-test "that goes for colors from all over the range" {
-  levels: List<u8> = [0, 51, 102, 153, 204, 255]
-  check_color(each(levels), each(levels), each(levels))
 }
