@@ -220,7 +220,7 @@ fn check_list(wording: Wording, drawing: [Element], listed: [Sign]) {
   columns = reading.list_columns(drawing).map(column => column.size)
   expect columns.reversed().is_sorted() and columns[0] <= columns[columns.size - 1] + 1
 
-  lefts = listed.map(sign => sign.rule.right + 8)
+  lefts = listed.map(sign => sign.rule.right + reading.rule_gap)
   entry_width = texts
       .filter(text => not text.is_a("heading"))
       .map(text => {
@@ -230,7 +230,7 @@ fn check_list(wording: Wording, drawing: [Element], listed: [Sign]) {
       .max()
     else panic("the list has no words")
 
-  room_for_another = (columns.size + 1) * entry_width + columns.size * 36
+  room_for_another = (columns.size + 1) * entry_width + columns.size * reading.list_column_gap
   expect columns.size == listed.size or room_for_another > divider.right - divider.left
 }
 
@@ -293,7 +293,7 @@ fn check_edges(drawing: [Element]) {
 
   // A text's width depends on the viewer's font, so only its anchor is sure to be where it's put.
   for title in drawing.filter(element => element.is_a("title")) {
-    expect title.get("text-anchor") == "end" and title.int("x") == page.right - 48
+    expect title.get("text-anchor") == "end" and title.int("x") == page.right - reading.side_margin
   }
 }
 

@@ -126,6 +126,35 @@ pub fn ring_plans(seed: u64) -> List<Plan> {
   plans
 }
 
+// These trains go a short way each, so that journeys often need several changes, and often tie.
+pub fn short_plans(seed: u64) -> List<Plan> {
+  var plans = busy_plans(seed)
+  for at, edit plan in plans {
+    plan.start = at
+    plan.steps = plan.steps.first_items(2).map(step => {
+      Step { ..step, move: if step.move == :back { :next } else { step.move } }
+    })
+
+    plan.is_circular = false
+  }
+
+  plans
+}
+
+test "most ring railways leave out several stations" {
+  expect List.filled_by(40, seed => ring_plans(u64(seed))).count(plans => {
+    plans.sum(plan => plan.calls().size - plan.listed(plans).size) >= 3
+  }) > 20
+}
+
+test "many short railways have a journey with three changes" {
+  expect List.filled_by(40, seed => short_plans(u64(seed))).count(plans => {
+    List
+      .filled_by(station_count, from => best_journeys(plans, from, 3))
+      .any(best => best.any(journeys => journeys.any(legs => legs.size == 4)))
+  }) > 10
+}
+
 // A station, and whether the train stops there.
 pub type Call = (Int, Bool)
 
@@ -195,12 +224,6 @@ test "a passed station is listed only if the train doesn't take the one shortest
   short_cut = Plan { ..express, steps: [Step { move: :jump, is_stop: true }] }
   expect express.listed([express]) == [(0, true), (3, true)]
   expect express.listed([express, short_cut]) == [(0, true), (1, false), (3, true)]
-}
-
-test "most ring railways leave out several stations" {
-  expect List.filled_by(40, seed => ring_plans(u64(seed))).count(plans => {
-    plans.sum(plan => plan.calls().size - plan.listed(plans).size) >= 3
-  }) > 20
 }
 
 // The destinations that the file chooses. With none, it has no such line.
@@ -310,27 +333,4 @@ pub fn best_journeys(plans: [Plan], from: Int, max_changes: Int) -> List<List<Li
   }
 
   best
-}
-
-// These trains go a short way each, so that journeys often need several changes, and often tie.
-pub fn short_plans(seed: u64) -> List<Plan> {
-  var plans = busy_plans(seed)
-  for at, edit plan in plans {
-    plan.start = at
-    plan.steps = plan.steps.first_items(2).map(step => {
-      Step { ..step, move: if step.move == :back { :next } else { step.move } }
-    })
-
-    plan.is_circular = false
-  }
-
-  plans
-}
-
-test "many short railways have a journey with three changes" {
-  expect List.filled_by(40, seed => short_plans(u64(seed))).count(plans => {
-    List
-      .filled_by(station_count, from => best_journeys(plans, from, 3))
-      .any(best => best.any(journeys => journeys.any(legs => legs.size == 4)))
-  }) > 10
 }

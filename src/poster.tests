@@ -59,7 +59,8 @@ test "the poster is widened just enough for a long entry or heading, if it's pri
     "{feeder}phrase {each("other-stations", "change-at")} {"W".repeat(60)} \{station} | \{station}"
   drawing = reading.elements(poster_of("A", lines, 1))
   texts = drawing.filter(element => element.get("class") is "heading" | "note")
-  expect texts.map(text => text.bounds().right).max() == reading.view(drawing).right - margin
+  expect texts.map(text => text.bounds().right).max()
+    == reading.view(drawing).right - reading.side_margin
   expect poster_of("A", "{lines}; destinations A B", 1) == poster_of("A", feeder)
 }
 

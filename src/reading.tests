@@ -1,6 +1,12 @@
 // Reads a finished SVG as a traveler would, by what's drawn where. It knows nothing of the layout.
 import ./text_width
 
+// What the tests expect a poster to measure. These aren't the program's own constants, so that a
+// slip in one of those is noticed.
+pub const side_margin = 48      // From the edge of the page to what's printed on it.
+pub const list_column_gap = 36  // Between the list's columns.
+pub const rule_gap = 8          // From the end of a station's rule to its names.
+
 // One line of the SVG.
 pub data Element { source: Text }
 
@@ -160,7 +166,7 @@ pub fn listed(drawing: [Element]) -> List<Sign> {
   below = Bounds { ..view(drawing), top: area_of(drawing, "divider").bottom }
   names = texts_in(drawing, "station", below).sorted_by(name => name.int("x"))
   names.chunks(2).map(pair => {
-    x = pair[0].int("x") - 8
+    x = pair[0].int("x") - rule_gap
     y = pair[0].int("y") + 3
     sign_at(drawing, around(x, y, x, y, 0))
   })
