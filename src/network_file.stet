@@ -1,5 +1,8 @@
 // Reads the text file that describes a railway. README.md has its format.
 import unicode
+import ./characters {
+  as_seen, is_gap, is_printable, looks_blank, split_word, trim_gaps, trim_white_space, words,
+}
 import ./network { Color, Names, Network, Service, Station, StationId, Visit }
 import ./palette
 import ./phrases { Phrase, Phrases, slot }
@@ -37,7 +40,7 @@ pub fn parse(text: Str) -> Network {
   var reader = Reader {}
   for index, line in plain.lines() {
     line_number = index + 1
-    reader.read_line(trim(line), line_number) catch e {
+    reader.read_line(trim_gaps(line), line_number) catch e {
       fail Error { line_number, message: e.message }
     }
   }
@@ -226,7 +229,7 @@ fn check_stops(listed: [Visit], is_circular: Bool) {
 }
 
 fn parse_names(text: Str) -> Names {
-  [first, second] = text.split('|').map(name => unicode.trim(name))
+  [first, second] = text.split('|').map(name => trim_white_space(name))
     else fail mistake("expected two names with a | between them")
 
   if looks_blank(first) or looks_blank(second) { fail mistake("a name is blank") }
@@ -235,39 +238,11 @@ fn parse_names(text: Str) -> Names {
   Names { first, second }
 }
 
-fn looks_blank(text: Str) -> Bool {
-  text.chars.all(char => char.is_space() or unicode.is_default_ignorable(char))
-}
-
-// Drops the invisible characters, and spells the accents one way. The dropping comes first, since
-// an invisible character between two accents would keep them from being put in order.
-fn as_seen(code: Str) -> Text {
-  unicode.nfd(unicode.split_where(code, char => unicode.is_default_ignorable(char)).join(""))
-}
-
-// Refuses what an SVG can't hold or show, since a name with one of these wouldn't be printed whole.
+// A name or a code with an unprintable character wouldn't be printed whole.
 fn check_printable(text: Str) {
   for char in text.chars {
-    is_control = unicode.category(char) is :control | :line_separator | :paragraph_separator
-    if is_control or char is '\u{fffe}' | '\u{ffff}' {
+    if not is_printable(char) {
       fail mistake("U+{Int(char).hex(4).upper_ascii()} can't be printed")
     }
   }
-}
-
-// Whether a character parts words. Char.is_space would also take line breaks such as U+2028.
-fn is_gap(char: Char) -> Bool {
-  char is '\t' | '\u{c}' or unicode.category(char) == :space_separator
-}
-
-fn trim(text: Str) -> Str { unicode.trim_where(text, char => is_gap(char)) }
-
-fn words(text: Str) -> List<Str> {
-  unicode.split_where(text, char => is_gap(char)).filter(word => not word.is_empty())
-}
-
-// Splits a trimmed line into its first word and the rest.
-fn split_word(text: Str) -> (Str, Str) {
-  (word, rest) = unicode.split_prefix_where(text, char => not is_gap(char))
-  (word, trim(rest))
 }

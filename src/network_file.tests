@@ -321,6 +321,13 @@ test "the rest of Unicode's white space doesn't part words" {
   expect refusal(line.replace("~", other)).starts_with("5: ")
 }
 
+test "the rest of Unicode's white space is trimmed from a name's ends, and refused inside it" {
+  other = each("\u{b}", "\u{85}", "\u{2028}", "\u{2029}")
+  expect parse("station E ~a~|~b~".replace("~", other)) == parse("station E a | b")
+  expect refusal("station E a | {other}") == "5: a name is blank"
+  expect refusal("station E a{other}a | b").ends_with("can't be printed")
+}
+
 // Each row has the ways to spell what a passenger sees as one letter.
 const spellings: List<List<Text>> = [
   ["X"],
