@@ -75,7 +75,16 @@ fn Reader.read_line(edit self, line: Str, line_number: Int) {
     "service" => @add_service(rest, line_number)
     "destinations" => @add_destinations(rest)
     "phrase" => @add_phrase(rest)
-    "stops" | "color" | "one-way" | "circular" => @describe_service(keyword, rest)
+    "stops" => @add_stops(@current_draft(keyword), rest)
+    "color" => @drafts[@current_draft(keyword)].set_color(rest)
+    "one-way" => {
+      @drafts[@current_draft(keyword)].is_one_way = true
+      check_alone(keyword, rest)
+    }
+    "circular" => {
+      @drafts[@current_draft(keyword)].is_circular = true
+      check_alone(keyword, rest)
+    }
     else => fail mistake("a line can't begin with '{keyword}'")
   }
 }
@@ -154,22 +163,27 @@ fn Reader.add_service(edit self, text: Str, line_number: Int) {
   @withdrawn_line = none
 }
 
-fn Reader.describe_service(edit self, keyword: Str, rest: Str) {
+// The position of the service that a line with this keyword describes, which is the latest one.
+fn Reader.current_draft(self, keyword: Str) -> Size {
   if @withdrawn_line is some(line_number) {
     fail mistake("'{keyword}' is under the service that's withdrawn on line {line_number}")
   }
 
-  var draft = @drafts.pop() else fail mistake("'{keyword}' has to follow a service")
-  match keyword {
-    "stops" => for word in words(rest) { draft.listed.push(@visit(word)) }
-    "color" if draft.color is not none => fail mistake("service {draft.code} already has a color")
-    "color" => draft.color = Color.of(rest) else fail mistake("expected a color such as #d7263d")
-    _ if not rest.is_empty() => fail mistake("'{keyword}' has to be alone on its line")
-    "one-way" => draft.is_one_way = true
-    else => draft.is_circular = true
-  }
+  if @drafts.is_empty() { fail mistake("'{keyword}' has to follow a service") }
+  @drafts.size - 1
+}
 
-  @drafts.push(draft)
+fn check_alone(keyword: Str, rest: Str) {
+  if not rest.is_empty() { fail mistake("'{keyword}' has to be alone on its line") }
+}
+
+fn ServiceDraft.set_color(edit self, text: Str) {
+  if @color is not none { fail mistake("service {@code} already has a color") }
+  @color = Color.of(text) else fail mistake("expected a color such as #d7263d")
+}
+
+fn Reader.add_stops(edit self, draft: Size, text: Str) {
+  for word in words(text) { @drafts[draft].listed.push(@visit(word)) }
 }
 
 // Reads ABC as a stop, and (ABC) as a station that the train runs through.

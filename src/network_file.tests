@@ -138,6 +138,7 @@ test "a mistake in a service is refused with its line" {
   expect refusal(service + "service X c | d") == "7: there's already a service X"
   expect refusal(service + "color #12345g") == "7: expected a color such as #d7263d"
   expect refusal(service + "one-way no") == "7: 'one-way' has to be alone on its line"
+  expect refusal(service + "circular no") == "7: 'circular' has to be alone on its line"
   expect refusal(service + "stops A") == "6: service X needs at least two stops"
   expect refusal(service + "stops A (B)") == "6: service X has to begin and end with a stop"
   expect refusal(service + "stops A B B") == "6: service X lists a station twice in a row"
@@ -148,6 +149,14 @@ test "a mistake in a service is refused with its line" {
     == "6: service X has several ways from A to D: list a station that it passes, as (CODE)"
 
   expect refusal("service X a | b\nstops A B") == "5: service X has no track from A to B"
+}
+
+test "a line that has no service to describe is refused for that, whatever else is wrong" {
+  keyword = each("stops", "color", "one-way", "circular")
+  line = "{keyword} {each("", "oops")}"
+  expect refusal(line) == "5: '{keyword}' has to follow a service"
+  expect refusal("# service X a | b\n{line}")
+    == "6: '{keyword}' is under the service that's withdrawn on line 5"
 }
 
 test "a second color is refused with its line" {
