@@ -4,7 +4,7 @@ import ./legibility
 import ./model { Call, Chosen, Leg, Plan, Plans, Wording }
 import ./network { StationId }
 import ./network_file
-import ./poster { Width, draw }
+import ./poster { Settings, Width, draw }
 import ./reading { Bounds, Element, Plate, Sign, Symbol }
 import ./runs { all_runs }
 
@@ -73,9 +73,10 @@ fn check_every_poster(
   railway = network_file.parse(model.network_text(plans, wording, chosen))
   runs = all_runs(railway)
   for origin in 0..model.station_count {
-    drawing = reading.elements(draw(railway, runs, StationId(origin), changes, width))
+    drawing = reading.elements(draw(railway, runs, StationId(origin), Settings { changes, width }))
     if width is some(given) {
-      check_width(drawing, reading.elements(draw(railway, runs, StationId(origin), changes)), given)
+      own = reading.elements(draw(railway, runs, StationId(origin), Settings { changes }))
+      check_width(drawing, own, given)
     }
 
     best = model.best_journeys(plans, origin, changes else 1)

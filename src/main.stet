@@ -5,7 +5,7 @@ import system
 import ./changes { MaxChanges }
 import ./network { Network, Station, StationId }
 import ./network_file
-import ./poster { Width }
+import ./poster { Settings, Width }
 import ./runs { all_runs }
 
 // Draws where the trains from each station go, as an SVG per station.
@@ -47,12 +47,14 @@ fn read_network(file: cli.File) -> Network {
   railway
 }
 
+fn find_station(railway: Network, code: Str) -> StationId {
+  railway.find_station(code)
+    else fail Failure { exit_code: bad_request, message: "there's no station {code}" }
+}
+
 fn chosen_stations(railway: Network, code: Text?) -> List<StationId> {
   wanted = code else return List.filled_by(railway.stations.size, at => StationId(at))
-  station = railway.find_station(wanted)
-    else fail Failure { exit_code: bad_request, message: "there's no station {wanted}" }
-
-  [station]
+  [find_station(railway, wanted)]
 }
 
 fn poster_path(folder: Path, station: Station) -> Path { "{folder}/{station.code}.svg" }
@@ -60,8 +62,7 @@ fn poster_path(folder: Path, station: Station) -> Path { "{folder}/{station.code
 fn save_posters(
   railway: Network,
   stations: [StationId],
-  changes: MaxChanges?,
-  width: Width?,
+  settings: Settings,
   folder: Path,
   input: Path,
 ) {
@@ -75,30 +76,26 @@ fn save_posters(
   io.make_folders(folder)
   runs = all_runs(railway)
   for id in stations {
-    svg = poster.draw(railway, runs, id, changes, width)
+    svg = poster.draw(railway, runs, id, settings)
     io.save(poster_path(folder, railway.stations[id]), svg)
   }
 }
 
-fn print_posters(railway: Network, stations: [StationId], changes: MaxChanges?, width: Width?) {
-  runs = all_runs(railway)
-  io.with_stdout(add => for id in stations { add(poster.draw(railway, runs, id, changes, width)) })
+fn print_poster(railway: Network, station: StationId, settings: Settings) {
+  svg = poster.draw(railway, all_runs(railway), station, settings)
+  io.with_stdout(add => add(svg))
 }
 
 fn run(options: Options) {
   railway = read_network(options.network)
-  stations = chosen_stations(railway, options.station)
+  settings = Settings { changes: options.changes, width: options.width }
   {
-    match options.out {
-      some(folder) => save_posters(
-        railway,
-        stations,
-        options.changes,
-        options.width,
-        folder.path(),
-        options.network.path(),
-      )
-      none => print_posters(railway, stations, options.changes, options.width)
+    if options.out is some(folder) {
+      stations = chosen_stations(railway, options.station)
+      save_posters(railway, stations, settings, folder.path(), options.network.path())
+    } else {
+      code = options.station else panic("Options requires --station if there's no --out")
+      print_poster(railway, find_station(railway, code), settings)
     }
   } catch io.Error(e) {
     fail Failure { exit_code: lost_output, message: "{e}" }

@@ -6,7 +6,7 @@ import ./command/railways { express, line, local, stations }
 import ./command/tool { drawing_of }
 import ./main { with_tool }
 import ./network { StationId }
-import ./poster
+import ./poster { Settings }
 import ./reading
 import ./runs { all_runs }
 import ./samples
@@ -76,7 +76,8 @@ fn printed_colors(trains: [Train]) -> List<Text> {
   runs = all_runs(railway)
   var printed = Map<Text, Text>()
   for origin in 0..samples.letters.size {
-    drawing = reading.elements(poster.draw(railway, runs, StationId(origin), 1))
+    drawing =
+      reading.elements(poster.draw(railway, runs, StationId(origin), Settings { changes: 1 }))
     for at, code in drawing {
       if not code.is_a("code") { continue }
       color = drawing[at - 1].get("fill")

@@ -18,6 +18,9 @@ import ./svg { Area, Font }
 
 pub type Width = Int where 400 <= it <= 10_000
 
+// What the command line chooses for every poster.
+pub data Settings { changes: MaxChanges? = none, width: Width? = none }
+
 const margin = 48
 const header_height = 124
 const title_gap = 40
@@ -60,8 +63,7 @@ pub fn draw(
   railway: Network,
   runs: [Run],
   origin: StationId,
-  changes: MaxChanges? = none,
-  width: Width? = none,
+  settings: Settings = Settings {},
 ) -> Text {
   proved require are_runs_of(runs, railway)
 
@@ -69,10 +71,10 @@ pub fn draw(
   // scaled.
   claim svg.document returned _
   claim before svg.document(_, page, file_width, _) {
-    file_width == (width else page.width) and file_width <= page.width
+    file_width == (settings.width else page.width) and file_width <= page.width
   }
 
-  Poster(railway, runs, origin, changes).document(width)
+  Poster(railway, runs, origin, settings.changes).document(settings.width)
 }
 
 // Whether a lane with this service's badge has a dot at a station.

@@ -2,7 +2,7 @@
 import ./changes { MaxChanges }
 import ./network { Network, StationId, Visit }
 import ./network_file
-import ./poster { Width }
+import ./poster { Settings, Width }
 import ./runs { all_runs }
 
 pub const letters = "ABCDEFGH"
@@ -37,5 +37,5 @@ pub fn poster_of(
   width: Width? = none,
 ) -> Text {
   sample = railway(lines)
-  poster.draw(sample, all_runs(sample), station(origin), changes, width)
+  poster.draw(sample, all_runs(sample), station(origin), Settings { changes, width })
 }
