@@ -21,6 +21,9 @@ pub type Width = Int where 400 <= it <= 10_000
 // What the command line chooses for every poster.
 pub data Settings { changes: MaxChanges? = none, width: Width? = none }
 
+// Without --changes there's no list, but a skipped station can still have a journey with a change.
+const default_max_changes: MaxChanges = 1
+
 const margin = 48
 const header_height = 124
 const title_gap = 40
@@ -76,6 +79,9 @@ pub fn draw(
 
   Poster(railway, runs, origin, settings.changes).document(settings.width)
 }
+
+// How many changes README.md allows a journey. It's apart from the code's default, which it checks.
+spec fn allowed_changes(changes: MaxChanges?) -> MaxChanges { changes else 1 }
 
 // Whether a lane with this service's badge has a dot at a station.
 spec fn shows_stop(poster: Poster, service: Int, station: StationId) -> Bool {
@@ -134,7 +140,7 @@ fn Poster.new(railway: Network, runs: [Run], origin: StationId, changes: MaxChan
     result.labels[at].names == railway.stations[place.station].names
       and result.labels[at] == Label(
         railway,
-        Planner(railway, runs, origin, changes else 1),
+        Planner(railway, runs, origin, allowed_changes(changes)),
         place.station,
         result.strip.dotted_places().has(at),
       )
@@ -142,7 +148,8 @@ fn Poster.new(railway: Network, runs: [Run], origin: StationId, changes: MaxChan
 
   claim every at, place in result.strip.places {
     match result.labels[at].note {
-      some(note) => is_good_advice(note.journey, railway, origin, place.station, changes else 1)
+      some(note) =>
+        is_good_advice(note.journey, railway, origin, place.station, allowed_changes(changes))
       none => place.station == origin or has_direct_train(railway, origin, place.station)
     }
   } by {
@@ -213,14 +220,17 @@ fn Poster.new(railway: Network, runs: [Run], origin: StationId, changes: MaxChan
   }
 
   strip = Strip(runs, origin)
-  planner = Planner(railway, runs, origin, changes else 1)
+  planner = Planner(railway, runs, origin, changes else default_max_changes)
   dotted = strip.dotted_places()
   labels = List.filled_by(strip.places.size, at => {
     Label(railway, planner, strip.places[at].station, has_dot: dotted.has(at))
   })
 
-  destinations = if changes is none { Set<StationId>() } else { railway.destinations }
-  others = StationList(railway, planner, strip, destinations)
+  others = match changes {
+    some(_) => StationList(railway, planner, strip, railway.destinations)
+    none => StationList.empty()
+  }
+
   printed = labels + others.labels
   prove is_on_strip(strip, origin)
   prove every label in printed { starts_from(label, railway, origin) }

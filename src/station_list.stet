@@ -80,6 +80,11 @@ pub fn StationList.new(
   }
 }
 
+// For a poster that has no list. It takes no room, and nothing of it is drawn.
+pub fn StationList.empty() -> StationList {
+  StationList { heading: Names { first: "", second: "" }, stations: [], labels: [], extents: [] }
+}
+
 // The least width that holds the heading and one column.
 pub fn StationList.min_width(self) -> Int {
   if @labels.is_empty() { 0 } else { max(heading_style.room_for(@heading), @entry_width()) }
