@@ -1,4 +1,6 @@
 // Draws one station's poster.
+part poster_rules, proofs/poster
+
 import markup
 import ./changes { MaxChanges, Planner }
 import ./direction
@@ -8,7 +10,7 @@ import ./layout { Layout, Point, Turn }
 import ./network {
   Names, Network, ServiceId, StationId, carries, has_direct_train, is_within_reach,
 }
-import ./runs { Run, are_runs_of, offer_has_ride }
+import ./runs { Ride, Run, are_runs_of, goes, offer_has_ride }
 import ./station_list { StationList }
 import ./strip {
   Strip, dot_is_offered, dotted_is_direct, has_dot_at, is_dotted, is_on_strip, is_true_lane,
@@ -80,106 +82,40 @@ pub fn draw(
   Poster(railway, runs, origin, settings.changes).document(settings.width)
 }
 
-// How many changes README.md allows a journey. It's apart from the code's default, which it checks.
-spec fn allowed_changes(changes: MaxChanges?) -> MaxChanges { changes else 1 }
-
-// Whether a lane with this service's badge has a dot at a station.
-spec fn shows_stop(poster: Poster, service: Int, station: StationId) -> Bool {
-  any at, lane in poster.strip.lanes {
-    poster.badges.get(at) is some(badge)
-      and Int(badge.service) == service
-      and has_dot_at(poster.strip.places, lane, station)
-  }
-}
-
-spec fn all_labels(poster: Poster) -> [Label] { poster.labels + poster.others.labels }
-
-// Whether a service is on a lane, or is one of the trains of a journey with changes.
-spec fn has_badge(lanes: [Badge], labels: [Label], id: ServiceId) -> Bool {
-  is_on_lane = any badge in lanes { badge.service == id }
-  is_on_lane or any label in labels {
-    any leg in label.legs() { leg.badge.service == id }
-  }
-}
-
 // Works out all that a poster says. What's left for `document` is to draw it.
 fn Poster.new(railway: Network, runs: [Run], origin: StationId, changes: MaxChanges?) -> Poster {
   proved require are_runs_of(runs, railway)
+
+  // These rules are in poster_rules.stet.
+  claim lanes_are_trains(result, railway, runs, origin)
+  claim dots_are_true(result, railway, origin) by { lanes_give_dots(result, railway, runs, origin) }
+
+  claim names_are_true(result, railway, origin)
+  claim has_dot_or_note(result, origin)
+  claim notes_are_good(result, railway, origin, changes) by {
+    dotted_places_are_direct(result, railway, runs, origin)
+  }
+
+  claim direct_trains_are_shown(result) by {
+    dots_show_direct_trains(result, railway, origin, changes)
+  }
+
+  claim first_changes_are_shown(result)
+  claim list_is_exact(result, railway, origin, changes)
+  claim list_needs_changes(result, railway, origin)
+  claim key_is_exact(result, railway)
+
+  // The strip, its labels and the list are kept as they're made, so their own claims hold too.
   claim result.strip == Strip(runs, origin)
-  claim result.origin == railway.stations[origin].names
-
-  // Each lane is a train from here, and has the badge of that train's service.
-  claim result.badges.size == result.strip.lanes.size
-  claim every at, lane in result.strip.lanes {
-    is_true_lane(result.strip.places, lane, runs, origin)
-      and result.badges[at].service == runs[lane.ride.run].service
-      and is_true_badge(result.badges[at], railway)
-  }
-
-  // A service has a dot at a station just if it takes a traveler there.
-  claim every id, service in railway.services {
-    every station: StationId {
-      if station != origin {
-        shows_stop(result, id, station) == carries(service, origin, station)
-      }
-    }
-  } by {
-    if carries(service, origin, station) { offer_has_ride(railway, runs, id, origin, station) }
-    prove every lane in result.strip.lanes {
-      if has_dot_at(result.strip.places, lane, station) {
-        carries(railway.services[runs[lane.ride.run].service], origin, station)
-      }
-    } by {
-      dot_is_offered(railway, runs, result.strip.places, lane, origin, station)
-    }
-  }
-
-  // Each place has its own station's names and advice.
-  claim result.labels.size == result.strip.places.size
   claim every at, place in result.strip.places {
-    result.labels[at].names == railway.stations[place.station].names
-      and result.labels[at] == Label(
-        railway,
-        Planner(railway, runs, origin, allowed_changes(changes)),
-        place.station,
-        result.strip.dotted_places().has(at),
-      )
+    result.labels[at] == Label(
+      railway,
+      Planner(railway, runs, origin, allowed_changes(changes)),
+      place.station,
+      result.strip.dotted_places().has(at),
+    )
   }
 
-  claim every at, place in result.strip.places {
-    match result.labels[at].note {
-      some(note) =>
-        is_good_advice(note.journey, railway, origin, place.station, allowed_changes(changes))
-      none => place.station == origin or has_direct_train(railway, origin, place.station)
-    }
-  } by {
-    if is_dotted(result.strip, at) and place.station != origin {
-      dotted_is_direct(railway, runs, result.strip, origin, at)
-    }
-  }
-
-  // Every station but this one has either a dot or a note, and never both. This one has no note.
-  claim every at, place in result.strip.places {
-    (result.labels[at].note is none) == (is_dotted(result.strip, at) or place.station == origin)
-  }
-
-  // With --changes, the list has just the other destinations in reach that aren't on the strip,
-  // once each. Without it, the list is empty.
-  claim every station: StationId {
-    result.others.stations.has(station)
-      == (changes is some(max_changes)
-        and railway.destinations.has(station)
-        and station != origin
-        and not is_on_strip(result.strip, station)
-        and is_within_reach(railway, origin, station, max_changes))
-  }
-
-  claim every station: StationId { result.others.stations.count_of(station) <= 1 }
-
-  // No entry has a direct train, since that would be on the strip.
-  claim every station in result.others.stations { not has_direct_train(railway, origin, station) }
-
-  // The entries have their names, order and advice from StationList.new.
   claim if changes is some(max_changes) {
     result.others == StationList(
       railway,
@@ -187,36 +123,6 @@ fn Poster.new(railway: Network, runs: [Run], origin: StationId, changes: MaxChan
       result.strip,
       railway.destinations,
     )
-  }
-
-  // A traveler who is told to change can find the first change: it's a dot on the first train's
-  // line. Just those stations are highlighted.
-  claim every station in result.interchanges {
-    any label in all_labels(result) { label.legs().first()?.end == station }
-  }
-
-  claim every label in all_labels(result) {
-    if label.legs().first() is some(leg) {
-      shows_stop(result, Int(leg.badge.service), leg.end) and result.interchanges.has(leg.end)
-    }
-  } by {
-    prove starts_from(label, railway, origin)
-  }
-
-  // One who is pointed to a direct train can find it: a line with that badge has the station's dot.
-  claim every at, place in result.strip.places {
-    if result.labels[at].note is some(Note { journey: :direct(badges), .. }) {
-      every badge in badges { shows_stop(result, Int(badge.service), place.station) }
-    }
-  } by {
-    prove place.station != origin
-    prove Int(badge.service) < railway.services.size
-      and carries(railway.services[badge.service], origin, place.station)
-  }
-
-  // The key explains every badge, and no other service. A direct train's is one of the lines'.
-  claim every id: ServiceId {
-    explains(result.key, railway, id) == has_badge(result.badges, all_labels(result), id)
   }
 
   strip = Strip(runs, origin)
