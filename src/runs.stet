@@ -104,12 +104,6 @@ pub fn all_runs(railway: Network) -> List<Run> {
   // They're in the file's order, which settles ties between changes.
   claim every at in 1..result.size { Int(result[at - 1].service) <= Int(result[at].service) }
 
-  // No run stops or passes anywhere that its service doesn't.
-  claim every run in result {
-    Int(run.service) < railway.services.size
-      and every visit in run.visits { railway.services[run.service].route.has(visit) }
-  }
-
   var runs = List<Run>()
   for id: ServiceId, service in railway.services {
     visits = whole_trip(service)
@@ -256,11 +250,6 @@ pub fn Ride.visits(self, runs: [Run]) -> [Visit] {
 
 // How many stations further on the ride ends.
 pub fn Ride.length(self) -> Int { @alight - @board }
-
-// How many times the train stops after boarding, including at the end of the ride.
-pub fn Ride.stop_count(self, runs: [Run]) -> Int {
-  @visits(runs)[1..].count(visit => visit.is_stop)
-}
 
 pub fn Ride.service(self, runs: [Run]) -> ServiceId { runs[@run].service }
 

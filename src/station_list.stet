@@ -43,6 +43,8 @@ pub fn StationList.new(
       and is_within_reach(railway, planner.origin, station, planner.max_changes)
   })
 
+  // This follows from the first claim, but without it `Poster.new` needs a long search to prove
+  // `list_is_exact`.
   claim every station: StationId {
     result.stations.has(station)
       == (destinations.has(station)
