@@ -5,7 +5,8 @@ import ./network {
   Network, ServiceId, StationId, Visit, can_travel, has_direct_train, is_within_reach,
 }
 import ./runs {
-  Ride, Run, are_runs_of, arrives, goes, is_ride, leaves, ride_is_offered, rides_are_journeys,
+  Ride, Run, are_runs_of, arrives, fit_in_memory, goes, is_ride, leaves, ride_is_offered,
+  rides_are_journeys,
 }
 
 pub type MaxChanges = Int where 1 <= it <= 3

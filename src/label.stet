@@ -1,6 +1,6 @@
 // What's written beside a station: its names and, if no line has a dot there, how to get to it.
 import markup
-import ./changes { Planner, rides_follow_on, travels_have_rides }
+import ./changes { Planner, allowed_journeys_exist, rides_follow_on }
 import ./layout { Extent, Point }
 import ./network {
   Names, Network, ServiceId, StationId, can_travel, carries, has_direct_train, is_within_reach,
@@ -138,7 +138,9 @@ fn note_for(railway: Network, planner: Planner, destination: StationId) -> Note 
   claim is_good_advice(result.journey, railway, planner.origin, destination, planner.max_changes)
 
   proof rides_are_journeys(railway, planner.runs)
-  proof travels_have_rides(railway, planner.runs, planner.origin, destination)
+  proof allowed_journeys_exist(
+    railway, planner.runs, planner.origin, destination, planner.max_changes,
+  )
 
   match planner.advise(destination) {
     :direct => {

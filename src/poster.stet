@@ -10,7 +10,7 @@ import ./layout { Layout, Point, Turn }
 import ./network {
   Names, Network, ServiceId, StationId, carries, has_direct_train, is_within_reach,
 }
-import ./runs { Ride, Run, are_runs_of, goes, offer_has_ride }
+import ./runs { Ride, Run, are_runs_of, fit_in_memory, goes, offer_has_ride }
 import ./station_list { StationList }
 import ./strip {
   Strip, dot_is_offered, dotted_is_direct, has_dot_at, is_dotted, is_on_strip, is_true_lane,

@@ -54,7 +54,7 @@ proof fn journey_is_matched(planner: Planner, rides: [Ride], to: StationId) {
   journey_is_matched(planner, earlier, planner.runs[last.run].visits[last.board].station)
 }
 
-// Any way to travel on the services is a journey on the runs.
+// Any way to travel on the services is a journey on the runs, if a list can hold its rides.
 proof fn travel_has_rides(
   railway: Network,
   runs: [Run],
@@ -62,7 +62,7 @@ proof fn travel_has_rides(
   to: StationId,
   trains: Int,
 ) {
-  require are_runs_of(runs, railway), runs.size <= 1 << 48, 0 <= trains <= 4
+  require are_runs_of(runs, railway), fit_in_memory(runs), 0 <= trains <= Size.max_items()
   require can_travel(railway, from, to, trains)
   claim any rides: List<Ride> { rides.size == trains and connects(runs, rides, from, to) }
 
@@ -92,10 +92,16 @@ proof fn travel_has_rides(
   }
 }
 
-// The same, for each number of trains that a journey may have.
-pub proof fn travels_have_rides(railway: Network, runs: [Run], from: StationId, to: StationId) {
-  require are_runs_of(runs, railway), runs.size <= 1 << 48
-  claim every trains in 1..=4 {
+// The same, for each number of trains that's allowed, which is up to one more than the changes.
+pub proof fn allowed_journeys_exist(
+  railway: Network,
+  runs: [Run],
+  from: StationId,
+  to: StationId,
+  max_changes: MaxChanges,
+) {
+  require are_runs_of(runs, railway), fit_in_memory(runs)
+  claim every trains in 1..=max_changes + 1 {
     if can_travel(railway, from, to, trains) {
       any rides: List<Ride> { rides.size == trains and connects(runs, rides, from, to) }
     }
@@ -121,7 +127,7 @@ pub proof fn reach_is_travel(railway: Network, planner: Planner, to: StationId) 
   require are_runs_of(planner.runs, railway)
   claim planner.reaches(to) == is_within_reach(railway, planner.origin, to, planner.max_changes)
 
-  travels_have_rides(railway, planner.runs, planner.origin, to)
+  allowed_journeys_exist(railway, planner.runs, planner.origin, to, planner.max_changes)
   prove every rides: List<Ride> {
     if 1 <= rides.size < planner.rounds.size and connects(planner.runs, rides, planner.origin, to) {
       planner.reaches(to)

@@ -2,7 +2,7 @@
 part of poster
 
 proof fn lanes_give_dots(poster: Poster, railway: Network, runs: [Run], origin: StationId) {
-  require are_runs_of(runs, railway), runs.size <= 1 << 48
+  require are_runs_of(runs, railway), fit_in_memory(runs)
   require lanes_are_trains(poster, railway, runs, origin)
   require every ride: Ride {
     every station: StationId {

@@ -1,6 +1,10 @@
 // Lemmas that tie rides on the runs to the journeys that the services offer.
 part of runs
 
+// A list in a proof can be of any size, but a Ride can only point into one that the program could
+// hold. So a lemma that has to come up with a ride requires this, which is true of any real list.
+pub spec fn fit_in_memory(runs: [Run]) -> Bool { runs.size <= Size.max_items() }
+
 // No ride takes a traveler anywhere that its service doesn't.
 pub proof fn ride_is_offered(
   railway: Network,
@@ -22,7 +26,7 @@ pub proof fn offer_has_ride(
   from: StationId,
   to: StationId,
 ) {
-  require are_runs_of(runs, railway), runs.size <= 1 << 48, id < railway.services.size
+  require are_runs_of(runs, railway), fit_in_memory(runs), id < railway.services.size
   require carries(railway.services[id], from, to)
   claim any ride: Ride {
     goes(runs, ride, from, to) and Int(runs[ride.run].service) == id
@@ -48,7 +52,7 @@ pub proof fn offer_has_ride(
 
 // Both of those, for every journey and every ride.
 pub proof fn rides_are_journeys(railway: Network, runs: [Run]) {
-  require are_runs_of(runs, railway), runs.size <= 1 << 48
+  require are_runs_of(runs, railway), fit_in_memory(runs)
   claim every from: StationId {
     every to: StationId {
       if has_direct_train(railway, from, to) {
