@@ -38,7 +38,9 @@ spec fn is_as_good(runs: [Run], rides: [Ride], other: [Ride]) -> Bool {
 
 // The stations that a journey passes, and then its stops. Distance comes first so that nobody
 // doubles back without need, and stops so that they stay on the faster train as long as they can.
-type Effort = (Int, Int)
+data Effort { stations: Int = 0, stops: Int = 0 }
+
+Effort is Ordered
 
 // The best way to a station on some number of trains. With no trains, there's no last ride.
 data Arrival { effort: Effort, last_ride: Ride? }
@@ -69,7 +71,7 @@ pub fn Planner.new(
   claim result.runs == runs and result.origin == origin and result.max_changes == max_changes
 
   var start: Round = List.filled(railway.stations.size, none)
-  start[Int(origin)] = Arrival { effort: (0, 0), last_ride: none }
+  start[Int(origin)] = Arrival { effort: Effort {}, last_ride: none }
   var rounds: List<Round> = [start]
   for trains in 0..max_changes + 1 { rounds.push(next_round(runs, rounds[trains])) }
 
@@ -117,17 +119,18 @@ fn follow_run(runs: [Run], run: Size, before: Round, edit after: Round) {
 
     // The rider could really be aboard, and nobody who got on elsewhere has come a shorter way.
     invariant if aboard is some(rider) {
-      effort_aboard(visits, before, rider.board, at) == rider.effort
+      effort_aboard(visits, before, rider.board, at) == rider.effort.exact()
     }
 
     invariant every board in 0..at {
       if effort_aboard(visits, before, board, at) is some(effort) {
-        aboard is some(rider) and rider.effort <= effort
+        aboard is some(rider) and rider.effort.exact() <= effort
       }
     }
 
     if edit aboard is some(rider) {
-      rider.effort = (rider.effort.0 + 1, rider.effort.1 + Int(visit.is_stop))
+      rider.effort.stations += 1
+      rider.effort.stops += Int(visit.is_stop)
     }
 
     if not visit.is_stop { continue }
@@ -201,7 +204,8 @@ pub fn Planner.reaches(self, destination: StationId) -> Bool {
 fn Planner.journey_to(self, station: StationId, trains: Size) -> List<Ride> {
   proved require trains < @rounds.size and arrival_at(@rounds[trains], station) is not none
   claim result.size == trains and connects(@runs, result, @origin, station)
-  claim arrival_at(@rounds[trains], station)?.effort == (distance(result), stops(@runs, result))
+  claim arrival_at(@rounds[trains], station) is some(best)
+    and best.effort.exact() == effort_of(@runs, result)
 
   last = arrival_at(@rounds[trains], station)?.last_ride else return []
   @journey_to(last.start(@runs), trains - 1) + [last]

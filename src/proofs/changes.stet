@@ -1,15 +1,28 @@
 // What holds of each round of the search, and lemmas that tie the rounds to whole journeys.
 part of changes
 
-// The effort of someone who got on a train at `board`, once it has made the visits before `next`.
-spec fn effort_aboard(visits: [Visit], before: Round, board: Int, next: Int) -> (Int, Int)? {
-  if not (0 <= board < next <= visits.size and visits[board].is_stop) { return none }
-  waiting = try arrival_at(before, visits[board].station)
-  stop_count = visits[board + 1..next].count(visit => visit.is_stop)
-  (waiting.effort.0 + next - 1 - board, waiting.effort.1 + stop_count)
+// An Effort for the proofs, whose sums have no limit and so may not fit in the code's own type.
+spec data ExactEffort { stations: Int, stops: Int }
+
+ExactEffort is Ordered
+
+spec fn Effort.exact(self) -> ExactEffort { ExactEffort { stations: @stations, stops: @stops } }
+
+spec fn effort_of(runs: [Run], rides: [Ride]) -> ExactEffort {
+  ExactEffort { stations: distance(rides), stops: stops(runs, rides) }
 }
 
-spec fn effort_after(runs: [Run], before: Round, ride: Ride) -> (Int, Int)? {
+// The effort of someone who got on a train at `board`, once it has made the visits before `next`.
+spec fn effort_aboard(visits: [Visit], before: Round, board: Int, next: Int) -> ExactEffort? {
+  if not (0 <= board < next <= visits.size and visits[board].is_stop) { return none }
+  waiting = try arrival_at(before, visits[board].station)
+  ExactEffort {
+    stations: waiting.effort.stations + next - 1 - board,
+    stops: waiting.effort.stops + visits[board + 1..next].count(visit => visit.is_stop),
+  }
+}
+
+spec fn effort_after(runs: [Run], before: Round, ride: Ride) -> ExactEffort? {
   if not is_ride(runs, ride) { return none }
   effort_aboard(runs[ride.run].visits, before, ride.board, ride.alight + 1)
 }
@@ -20,7 +33,7 @@ spec fn is_sound(runs: [Run], before: Round, after: Round) -> Bool {
     if arrival_at(after, station) is some(arrival) {
       arrival.last_ride is some(ride)
         and arrives(runs, ride, station)
-        and effort_after(runs, before, ride) == arrival.effort
+        and effort_after(runs, before, ride) == arrival.effort.exact()
     }
   }
 }
@@ -29,7 +42,7 @@ spec fn is_sound(runs: [Run], before: Round, after: Round) -> Bool {
 spec fn is_matched(runs: [Run], before: Round, after: Round, ride: Ride) -> Bool {
   effort = effort_after(runs, before, ride) else return true
   arrival_at(after, runs[ride.run].visits[ride.alight].station) is some(best)
-    and best.effort <= effort
+    and best.effort.exact() <= effort
 }
 
 spec fn is_next_round(runs: [Run], before: Round, after: Round) -> Bool {
@@ -39,7 +52,11 @@ spec fn is_next_round(runs: [Run], before: Round, after: Round) -> Bool {
 spec fn is_first_round(round: Round, origin: StationId) -> Bool {
   every station: StationId {
     arrival_at(round, station)
-      == if station == origin { some(Arrival { effort: (0, 0), last_ride: none }) } else { none }
+      == if station == origin {
+        some(Arrival { effort: Effort { stations: 0, stops: 0 }, last_ride: none })
+      } else {
+        none
+      }
   }
 }
 
@@ -47,7 +64,7 @@ spec fn is_first_round(round: Round, origin: StationId) -> Bool {
 proof fn journey_is_matched(planner: Planner, rides: [Ride], to: StationId) {
   require rides.size < planner.rounds.size, connects(planner.runs, rides, planner.origin, to)
   claim arrival_at(planner.rounds[rides.size], to) is some(best)
-    and best.effort <= (distance(rides), stops(planner.runs, rides))
+    and best.effort.exact() <= effort_of(planner.runs, rides)
 
   last = rides.last() else return
   earlier = rides[..rides.size - 1]
