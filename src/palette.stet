@@ -6,6 +6,9 @@ const palette: List<Color> = [
   "#00929f", "#d1459a", "#8a5a2b", "#6f7f12", "#56647a",
 ]
 
+// The claims below count by `palette.size`, and README.md promises ten.
+claim palette.size == 10
+
 // What the file says of a service that bears on its color.
 pub data Request { own_color: Color?, stops: List<StationId> }
 
@@ -29,12 +32,12 @@ spec fn follows_rule(services: [Request], earlier: [Color], color: Color) -> Boo
   service = services.get(turn) else return false
   if service.own_color is some(own) { return color == own }
   if every known in palette { is_taken(services, earlier, service.stops, known) } {
-    return color == palette[turn % 10]
+    return color == palette[turn % palette.size]
   }
 
-  not is_taken(services, earlier, service.stops, color) and any step in 0..10 {
-    color == palette[(turn + step) % 10] and every passed in 0..step {
-      is_taken(services, earlier, service.stops, palette[(turn + passed) % 10])
+  not is_taken(services, earlier, service.stops, color) and any step in 0..palette.size {
+    color == palette[(turn + step) % palette.size] and every passed in 0..step {
+      is_taken(services, earlier, service.stops, palette[(turn + passed) % palette.size])
     }
   }
 }
@@ -70,23 +73,23 @@ fn InUse.has(self, stops: [StationId], color: Color) -> Bool {
 // The first color round the palette from `start` that's at none of the stops, or else that one.
 fn InUse.next_free(self, stops: [StationId], start: Size) -> Color {
   claim if every known in palette { @has(stops, known) } {
-    result == palette[start % 10]
+    result == palette[start % palette.size]
   } else {
-    not @has(stops, result) and any step in 0..10 {
-      result == palette[(start + step) % 10]
-        and every passed in 0..step { @has(stops, palette[(start + passed) % 10]) }
+    not @has(stops, result) and any step in 0..palette.size {
+      result == palette[(start + step) % palette.size]
+        and every passed in 0..step { @has(stops, palette[(start + passed) % palette.size]) }
     }
   }
 
   for step in 0..palette.size {
-    invariant every passed in 0..step { @has(stops, palette[(start + passed) % 10]) }
+    invariant every passed in 0..step { @has(stops, palette[(start + passed) % palette.size]) }
 
     color = palette[(start + step) % palette.size]
     if not @has(stops, color) { return color }
   }
 
   prove every at, known in palette { @has(stops, known) } by {
-    prove (start + (at - start).floor_mod(10)) % 10 == at
+    prove (start + (at - start).floor_mod(palette.size)) % palette.size == at
   }
 
   palette[start % palette.size]
