@@ -220,7 +220,7 @@ pub fn Label.extent(self) -> Extent {
   note = @note else return Extent { width: served_style.room_for(@names), depth: names_depth }
   words_width = note.phrases.map(phrase => note_style.room_for(phrase)).max() else 0
   Extent {
-    width: max(skipped_style.room_for(@names), note.journey.width() + words_width),
+    width: max(skipped_style.room_for(@names), note.journey.row().width + words_width),
     depth: note_depth + (note.phrases.size - 1) * phrase_pitch,
   }
 }
@@ -231,38 +231,48 @@ pub fn Label.draw(self, at: Point) -> Html {
 }
 
 fn Note.draw(self, at: Point) -> Html {
-  var parts: List<Html> = [@journey.draw(at)]
-  for row, phrase in @phrases {
-    parts.push(note_style.write("note", phrase, at.moved(@journey.width(), row * phrase_pitch)))
+  row = @journey.row()
+  var parts: List<Html> = [row.draw(at)]
+  for line, phrase in @phrases {
+    parts.push(note_style.write("note", phrase, at.moved(row.width, line * phrase_pitch)))
   }
 
   Html.join(parts)
 }
 
-// How far the badges push the words to the right.
-fn Journey.width(self) -> Int {
+// A badge in a note. The middles of it and of any arrow before it are measured from the note's
+// left.
+data PlacedBadge { badge: Badge, x: Int, arrow_x: Int? }
+
+// A note's badges, side by side. `width` is how far they push its words to the right.
+data BadgeRow { badges: List<PlacedBadge>, width: Int }
+
+fn Journey.row(self) -> BadgeRow {
   match self {
-    :direct(badges) => badges.sum(badge => badge.width() + badge_gap) - badge_gap + words_gap
-    :change(legs) => legs.sum(leg => leg.badge.width() + arrow_room) - arrow_room + words_gap
-    :out_of_reach => 0
+    :direct(badges) => BadgeRow(badges, has_arrows: false)
+    :change(legs) => BadgeRow(legs.map(leg => leg.badge), has_arrows: true)
+    :out_of_reach => BadgeRow { badges: [], width: 0 }
   }
 }
 
-fn Journey.draw(self, at: Point) -> Html {
-  match self {
-    :direct(badges) => draw_in_row(badges, at, has_arrows: false)
-    :change(legs) => draw_in_row(legs.map(leg => leg.badge), at, has_arrows: true)
-    :out_of_reach => ""
-  }
-}
-
-fn draw_in_row(badges: [Badge], at: Point, has_arrows: Bool) -> Html {
+fn BadgeRow.new(take badges: List<Badge>, has_arrows: Bool) -> BadgeRow {
   gap = if has_arrows { arrow_room } else { badge_gap }
-  var parts = List<Html>(), left = 0
-  for index, badge in badges {
-    if has_arrows and index > 0 { parts.push(svg.arrow(at.moved(left - gap / 2, 0), ink)) }
-    parts.push(badge.draw(at.moved(left + badge.width() / 2, 0)))
-    left += badge.width() + gap
+  var placed = List<PlacedBadge>(), left = 0
+  for badge in take badges {
+    width = badge.width()
+    arrow_x: Int? = if has_arrows and not placed.is_empty() { left - gap / 2 } else { none }
+    placed.push(PlacedBadge { badge, x: left + width / 2, arrow_x })
+    left += width + gap
+  }
+
+  BadgeRow { badges: placed, width: left - gap + words_gap }
+}
+
+fn BadgeRow.draw(self, at: Point) -> Html {
+  var parts = List<Html>()
+  for placed in @badges {
+    if placed.arrow_x is some(x) { parts.push(svg.arrow(at.moved(x, 0), ink)) }
+    parts.push(placed.badge.draw(at.moved(placed.x, 0)))
   }
 
   Html.join(parts)
