@@ -2,11 +2,7 @@
 # Has a real browser say in which order it sets the characters of a poster's texts. Each has to come
 # out as it does in a web page that marks it with <bdi>. It runs in an empty folder.
 set -eu
-
-if ! command -v chromium > /dev/null; then
-  echo "chromium isn't installed" > "$SKIP_FILE"
-  exit 0
-fi
+. "$(dirname "$0")/browser.sh"
 
 # The names are all the ways to put three of these words together.
 words='תל محطة T2 Ab 3 - (א) !'
@@ -81,6 +77,4 @@ document.body.textContent =
 END
 } > page.html
 
-timeout 120 chromium --headless --no-sandbox --disable-gpu --user-data-dir="$PWD/profile" \
-  --dump-dom "file://$PWD/page.html" > measured 2> log || { cat log; exit 1; }
-grep -qF '>0 missing, 0 out of order' measured || { tail -c 2000 measured; exit 1; }
+expect_page_says page.html '>0 missing, 0 out of order'

@@ -3,11 +3,7 @@
 # No text may touch another, cross a lane or leave the page, each line of a title has to end at the
 # right margin, and the paper has to be shown at the file's width. It runs in an empty folder.
 set -eu
-
-if ! command -v chromium > /dev/null; then
-  echo "chromium isn't installed" > "$SKIP_FILE"
-  exit 0
-fi
+. "$(dirname "$0")/browser.sh"
 
 cat > railway <<'END'
 station A Llanfairpwllgwyngyllgogerychwyrndrobwllllantysiliogogogoch | WWW MMM www mmm
@@ -28,7 +24,7 @@ service W Mmmm | Wwww
   stops A B F G
 END
 
-# A name with each of Unicode's other spaces, which widths.sh can't put in a code.
+# A name with each of Unicode's other spaces, which characters.sh can't put in a code.
 spaces=$(
   printf '\302\240\341\232\200\342\200\257\342\201\237\343\200\200'
   for last in 00 01 02 03 04 05 06 07 10 11 12; do printf "\342\200\\2$last"; done
@@ -128,6 +124,4 @@ document.body.textContent = `${posters.length} posters, ${faults.length} faults 
 END
 } > page.html
 
-timeout 120 chromium --headless --no-sandbox --disable-gpu --user-data-dir="$PWD/profile" \
-  --dump-dom "file://$PWD/page.html" > measured 2> log || { cat log; exit 1; }
-grep -qF '114 posters, 0 faults' measured || { tail -c 2000 measured; exit 1; }
+expect_page_says page.html '114 posters, 0 faults'

@@ -3,11 +3,9 @@
 # that's left for it. Each becomes a service's code, whose badge is as wide as that room and 4 more.
 # It runs in an empty folder.
 set -eu
+. "$(dirname "$0")/browser.sh"
 
-if ! command -v chromium > /dev/null || [ -z "$(fc-list 'DejaVu Sans')" ]; then
-  echo "chromium or DejaVu Sans isn't installed" > "$SKIP_FILE"
-  exit 0
-fi
+[ -n "$(fc-list 'DejaVu Sans')" ] || skip "DejaVu Sans isn't installed"
 
 printf 'station A a | a\nstation B b | b\ntrack A B\n' > stations
 { fc-list -f '%{charset}\n' 'DejaVu Sans'; fc-list -f '%{charset}\n' 'Liberation Sans'; } |
@@ -71,7 +69,4 @@ document.body.textContent = `${rooms.size} characters, too wide: [${[...faults].
 END
 } > page.html
 
-timeout 120 chromium --headless --no-sandbox --disable-gpu --user-data-dir="$PWD/profile" \
-  --dump-dom "file://$PWD/page.html" > measured 2> log || { cat log; exit 1; }
-grep -qF "$(cat services-* | grep -ac '^service') characters, too wide: []" measured ||
-  { tail -c 2000 measured; exit 1; }
+expect_page_says page.html "$(cat services-* | grep -ac '^service') characters, too wide: []"
