@@ -28,7 +28,7 @@ These are the rules that neither SPEC.md nor README.md gives.
   again, so a station that's reached in two ways is on both branches.
 - A station's first name is bold if it has a dot, or is the poster's own station where a train runs
   back through it. Any other is set as a skipped station's, on the strip or in the list.
-- A station that no train leaves still gets a poster, which says so in place of the title.
+- A station that no train leaves still gets a poster, whose title says so.
 
 ### Notes and journeys
 - A note has its badges in a row, and its words to their right. A journey with changes has arrows

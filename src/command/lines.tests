@@ -75,6 +75,7 @@ test "a train that turns back has one line, whichever end its stops are listed f
   })
 }
 
+// This is README.md's example, and the picture that it shows.
 const branch_poster: Str = embed "expected/branch.svg"
 
 test "a poster with a branch and a change is drawn to the byte" with scenarios {
